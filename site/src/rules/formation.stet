@@ -1,0 +1,90 @@
+// The shapes that the four eels can hold, and where one lies on the seabed.
+import json { Json }
+import ./point { Point }
+
+pub table Formation | title: Str  | plural: Str {
+  square            | "Square"    | "squares"
+  rectangle         | "Rectangle" | "rectangles"
+  diamond           | "Diamond"   | "diamonds"
+  trapezoid         | "Trapezoid" | "trapezoids"
+  kite              | "Kite"      | "kites"
+}
+
+// An eel's number, which is also the number of its corner. They go clockwise.
+pub type Eel = Int where 0 <= it < 4
+
+// A corner's place on the squared paper that its formation is drawn on.
+pub type Steps = Int where -3 <= it <= 3
+pub data Peg { along: Steps, across: Steps }
+
+fn peg(along: Steps, across: Steps) -> Peg { Peg { along, across } }
+
+pub table pegs(formation: Formation) -> [Peg; 4] {
+  :square    => [peg(-1, -1), peg(1, -1), peg(1, 1), peg(-1, 1)]
+  :rectangle => [peg(-2, -1), peg(2, -1), peg(2, 1), peg(-2, 1)]
+  :diamond   => [peg(-3, 0), peg(0, -2), peg(3, 0), peg(0, 2)]
+  :trapezoid => [peg(-1, -1), peg(1, -1), peg(2, 1), peg(-2, 1)]
+  :kite      => [peg(-2, 0), peg(-1, -2), peg(3, 0), peg(-1, 2)]
+}
+
+pub type Offset = Int where -20_000 <= it <= 20_000
+pub type Stride = Int where -5_000 <= it <= 5_000
+
+// Lays that paper on the seabed, with its middle at (x, y) and one step along it being
+// (step_x, step_y). Sliding, turning and resizing only change these four numbers, so a formation
+// can't be bent out of shape.
+pub data Pose { x: Offset, y: Offset, step_x: Stride, step_y: Stride }
+pub Pose is Json
+
+fn Pose.place(self, corner: Peg) -> Point {
+  Point {
+    x: @x + corner.along * @step_x - corner.across * @step_y,
+    y: @y + corner.along * @step_y + corner.across * @step_x,
+  }
+}
+
+pub fn Formation.corners(self, pose: Pose) -> [Point; 4] {
+  [a, b, c, d] = pegs(self)
+  [pose.place(a), pose.place(b), pose.place(c), pose.place(d)]
+}
+
+// The square of the length of the shortest side, which is how a formation's size is measured.
+pub fn Formation.size_squared(self, pose: Pose) -> Int {
+  [a, b, c, d] = @corners(pose)
+  min(
+    min(a.distance_squared(b), b.distance_squared(c)),
+    min(c.distance_squared(d), d.distance_squared(a)),
+  )
+}
+
+// Four equal sides, and two diagonals that are each √2 times as long, make a square.
+pub proof fn squares_are_perfect(pose: Pose) {
+  spec corners = Formation.square.corners(pose)
+  spec side = corners[0].distance_squared(corners[1])
+  claim corners[1].distance_squared(corners[2]) == side
+  claim corners[2].distance_squared(corners[3]) == side
+  claim corners[3].distance_squared(corners[0]) == side
+  claim corners[0].distance_squared(corners[2]) == 2 * side
+  claim corners[1].distance_squared(corners[3]) == 2 * side
+}
+
+// Every distance between two eels is the distance between their pegs, at one scale.
+pub proof fn formations_keep_their_shape(formation: Formation, pose: Pose, one: Eel, other: Eel) {
+  spec corners = formation.corners(pose)
+  spec along = pegs(formation)[one].along - pegs(formation)[other].along
+  spec across = pegs(formation)[one].across - pegs(formation)[other].across
+  spec scale = pose.step_x * pose.step_x + pose.step_y * pose.step_y
+  claim corners[one].distance_squared(corners[other]) == (along * along + across * across) * scale
+
+  prove corners[one] == pose.place(pegs(formation)[one])
+  prove corners[other] == pose.place(pegs(formation)[other])
+  proof pegs_keep_their_distance(pose, pegs(formation)[one], pegs(formation)[other])
+}
+
+proof fn pegs_keep_their_distance(pose: Pose, one: Peg, other: Peg) {
+  spec along = one.along - other.along
+  spec across = one.across - other.across
+  spec scale = pose.step_x * pose.step_x + pose.step_y * pose.step_y
+  claim pose.place(one).distance_squared(pose.place(other))
+    == (along * along + across * across) * scale
+}
