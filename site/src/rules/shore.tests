@@ -1,6 +1,4 @@
-fn shore_of(points: [(Int, Int)]) -> Shore {
-  Shore { points: points.map(((x, y)) => ShorePoint { x, y }) }
-}
+import ./samples { shore_of }
 
 fn triangle() -> Shore { shore_of([(0, 0), (4000, 0), (4000, 3000)]) }
 

@@ -1,0 +1,129 @@
+// The fits that a lake is known to have, and which of them the player has found.
+import ./formation { Formation, Pose }
+import ./lake { Lake }
+import ./point { Point }
+
+// An eel can rest anywhere in a band, so each fit has countless close neighbors. Corners that are
+// within this many millimeters of each other are taken to be in the same place.
+pub const same_place = 600
+
+fn is_covered_by(corners: [Point; 4], others: [Point; 4]) -> Bool {
+  corners.all(corner => others.any(other => corner.is_within(same_place, other)))
+}
+
+// Whether two poses are the same fit. It makes no difference which eel is at which corner.
+pub fn are_alike(formation: Formation, one: Pose, other: Pose) -> Bool {
+  is_covered_by(formation.corners(one), formation.corners(other))
+    and is_covered_by(formation.corners(other), formation.corners(one))
+}
+
+pub data Entry { pose: Pose, is_found: Bool }
+
+// Where a case holds a number, that's the position of an entry.
+pub type Verdict =
+  | no_fit
+  | repeat(Size)
+  | charted(Size)    // A new find, which the logbook was advertising.
+  | uncharted(Size)  // A new find, which the logbook didn't know of.
+
+pub type Logbook { pub readonly lake: Lake, pub readonly entries: List<Entry> }
+  // Everything that's advertised or counted is a real fit.
+  claim every entry in @entries { @lake.fits(entry.pose) }
+  // Nothing is in it twice.
+  claim every later in 0..@entries.size {
+    every earlier in 0..later {
+      not are_alike(@lake.formation, @entries[earlier].pose, @entries[later].pose)
+    }
+  }
+
+// A search can propose any poses. The logbook takes those that fit, once each.
+pub fn Logbook.new(take lake: Lake, proposals: [Pose]) -> Logbook {
+  claim result.lake == lake and result.found_count() == 0
+
+  var logbook = Logbook { lake, entries: [] }
+  for pose in proposals { logbook.chart(pose) }
+  logbook
+}
+
+fn Logbook.chart(edit self, pose: Pose) {
+  if @entries.any(entry => are_alike(@lake.formation, entry.pose, pose)) { return }
+  if @lake.fits(pose) { @entries.push(Entry { pose, is_found: false }) }
+}
+
+pub fn Logbook.found_count(self) -> Size { @entries.count(entry => entry.is_found) }
+
+pub fn Logbook.is_complete(self) -> Bool {
+  not @entries.is_empty() and @entries.all(entry => entry.is_found)
+}
+
+pub fn Logbook.has_found(self, pose: Pose) -> Bool {
+  @entries.any(entry => entry.is_found and are_alike(@lake.formation, entry.pose, pose))
+}
+
+// Judges a pose, and counts it if it's a fit that hasn't been found before.
+pub fn Logbook.record(edit self, pose: Pose) -> Verdict {
+  spec is_new = (old @lake).fits(pose) and not (old self).has_found(pose)
+  claim @lake == old @lake
+  claim (result is :no_fit) == not @lake.fits(pose)
+  claim (result is :charted(_) | :uncharted(_)) == is_new
+  claim if is_new { @found_count() == old @found_count() + 1 } else { identical(self, old self) }
+  claim if @lake.fits(pose) { @has_found(pose) }
+
+  // No fit that was advertised goes away, and no find is lost.
+  claim @entries.size >= old @entries.size
+  claim every i, entry in old @entries {
+    @entries[i].pose == entry.pose and (@entries[i].is_found or not entry.is_found)
+  }
+
+  if not @lake.fits(pose) { return :no_fit }
+  formation = @lake.formation
+  if @entries.find_where(it => it.is_found and are_alike(formation, it.pose, pose)) is some(at) {
+    return :repeat(at)
+  }
+
+  if @entries.find_where(it => are_alike(formation, it.pose, pose)) is some(at) {
+    @entries[at].is_found = true
+    return :charted(at)
+  }
+
+  @entries.push(Entry { pose, is_found: true })
+  :uncharted(@entries.size - 1)
+}
+
+// Two poses have the same four corners, in any order.
+spec fn is_renaming(formation: Formation, one: Pose, other: Pose) -> Bool {
+  (every corner in formation.corners(one) { formation.corners(other).has(corner) })
+    and every corner in formation.corners(other) { formation.corners(one).has(corner) }
+}
+
+// Once a fit is found, so is every renaming of it. `record` therefore counts none of them again.
+pub proof fn renaming_is_no_new_find(logbook: Logbook, pose: Pose, renamed: Pose) {
+  require is_renaming(logbook.lake.formation, pose, renamed) and logbook.has_found(pose)
+  claim logbook.has_found(renamed)
+
+  formation = logbook.lake.formation
+  prove every entry in logbook.entries {
+    if are_alike(formation, entry.pose, pose) { are_alike(formation, entry.pose, renamed) }
+  } by {
+    order_is_ignored(
+      formation.corners(entry.pose),
+      formation.corners(pose),
+      formation.corners(renamed),
+    )
+  }
+}
+
+proof fn order_is_ignored(known: [Point; 4], corners: [Point; 4], renamed: [Point; 4]) {
+  require every corner in corners { renamed.has(corner) }
+  require every corner in renamed { corners.has(corner) }
+  claim if is_covered_by(known, corners) { is_covered_by(known, renamed) }
+  claim if is_covered_by(corners, known) { is_covered_by(renamed, known) }
+}
+
+// Every fit that's advertised can be found, since it's like no other that might be found first.
+pub proof fn every_entry_can_be_found(logbook: Logbook, at: Size) {
+  require at < logbook.entries.size and not logbook.entries[at].is_found
+
+  spec pose = logbook.entries[at].pose
+  claim logbook.lake.fits(pose) and not logbook.has_found(pose)
+}

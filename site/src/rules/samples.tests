@@ -1,0 +1,24 @@
+// Lakes whose fits can be worked out by hand.
+import ./formation { Formation, Pose }
+import ./lake { Lake }
+import ./shore { Shore }
+import ./stretch { ShorePoint }
+
+pub fn shore_of(points: [(Int, Int)]) -> Shore {
+  Shore { points: points.map(((x, y)) => ShorePoint { x, y }) }
+}
+
+pub fn lake_of(points: [(Int, Int)], formation: Formation = :square) -> Lake {
+  Lake { shore: shore_of(points), formation, reach: 15, minimum_size: 150 }
+}
+
+// A lake that's 8 m long and `height` millimeters across. An upright square of that height fits
+// anywhere along it.
+pub fn canal(height: Int = 2000) -> Lake {
+  half = height / 2
+  lake_of([(-4000, -half), (4000, -half), (4000, half), (-4000, half)])
+}
+
+pub fn upright_square(x: Int, y: Int = 0, side: Int = 2000) -> Pose {
+  Pose { x, y, step_x: side / 2, step_y: 0 }
+}
