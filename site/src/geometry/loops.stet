@@ -1,0 +1,44 @@
+// Closed lines, given as lists of points in which the last is joined to the first.
+import ./plane { Vector }
+
+pub fn area(points: [Vector]) -> F64 {
+  var twice = 0.0
+  for i, point in points { twice += point.cross(points[(i + 1) % points.size]) }
+  twice.abs() / 2.0
+}
+
+// Whether the line from `a` to `b` passes through the one from `c` to `d`.
+fn lines_cross(a: Vector, b: Vector, c: Vector, d: Vector) -> Bool {
+  is_left(c, a, b) != is_left(d, a, b) and is_left(a, c, d) != is_left(b, c, d)
+}
+
+fn is_left(point: Vector, from: Vector, to: Vector) -> Bool {
+  (to - from).cross(point - from) < 0.0
+}
+
+// Two stretches that cross, each named by the point that it starts from.
+pub fn find_crossing(points: [Vector]) -> (Int, Int)? {
+  for late in 0..points.size {
+    end = points[(late + 1) % points.size]
+
+    // Neighbors share a point, so they're left out.
+    first = if late + 1 == points.size { 1 } else { 0 }
+    for early in first..late - 1 {
+      if lines_cross(points[early], points[early + 1], points[late], end) { return (early, late) }
+    }
+  }
+
+  none
+}
+
+// Rounds off every corner, by cutting it a quarter of the way along each side.
+pub fn rounded(points: [Vector]) -> List<Vector> {
+  var cut = List<Vector>()
+  for i, point in points {
+    next = points[(i + 1) % points.size]
+    cut.push(point.mix(next, 0.25))
+    cut.push(point.mix(next, 0.75))
+  }
+
+  cut
+}
