@@ -14,7 +14,7 @@ const half_width = 4300.0
 pub fn generate_shore(seed: Int, winding: Winding) -> Shore {
   var rng = random.new(seed)
   var points = blob(edit rng, winding)
-  for _ in 0..winding + 1 { ripple(edit points, edit rng) }
+  for _ in 0..winding + 2 { ripple(edit points, edit rng) }
   fill_seabed(edit points)
   Coast(Coast(points).spaced(shore_points)).to_shore()
 }
@@ -22,8 +22,8 @@ pub fn generate_shore(seed: Int, winding: Winding) -> Shore {
 // A circle whose radius rises and falls in a few waves. It stays positive, so there's no crossing.
 fn blob(edit rng: Rng, winding: Winding) -> List<Vector> {
   var waves = List<(F64, F64, F64)>()
-  for lobes in 2..=4 + winding {
-    height = (0.3 + 0.7 * rng.float()) * (0.42 + 0.06 * F64(winding)) / F64(lobes + 1)
+  for lobes in 2..=6 + winding / 2 {
+    height = (0.3 + 0.7 * rng.float()) * (0.7 + 0.13 * F64(winding)) / F64(lobes + 3)
     waves.push((F64(lobes), height, tau * rng.float()))
   }
 
@@ -41,7 +41,7 @@ fn ripple(edit points: List<Vector>, edit rng: Rng) {
   direction = heading(tau * rng.float())
   frequency = 1.8 + 2.2 * rng.float()
   phase = tau * rng.float()
-  height = (0.25 + 0.3 * rng.float()) / frequency
+  height = (0.35 + 0.3 * rng.float()) / frequency
   for edit point in points {
     point += direction.perpendicular() * (height * (frequency * point.dot(direction) + phase).sin())
   }
