@@ -1,5 +1,6 @@
 import test_tabs { wait }
 import ../geometry/coast { Coast }
+import ../geometry/plane { vector }
 import ../lakes/voyage { Stop }
 import ../player { color_at, open_game }
 
@@ -18,4 +19,13 @@ test "the pale band is as wide as the reach, on any screen" {
     outside = color_at(tab, "#seabed", landing.point + inward * 275.0)
     expect inside.r > outside.r + 25
   }
+}
+
+test "each eel's head is drawn on its corner, in its own color" {
+  tab = open_game()
+  wait(1s)
+  corners = [(-900.0, -1300.0), (1300.0, -900.0), (900.0, 1300.0), (-1300.0, 900.0)]
+  colors = corners.map(((x, y)) => color_at(tab, "#water", vector(x, y)))
+  expect colors.map(it => (it.r, it.g, it.b))
+    == [(255, 143, 122), (183, 242, 107), (108, 200, 255), (215, 162, 255)]
 }
