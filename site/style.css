@@ -41,6 +41,20 @@ body {
   height: 100%;
 }
 
+#water {
+  cursor: move;
+  touch-action: none;
+  user-select: none;
+}
+
+#water.over-eel {
+  cursor: grab;
+}
+
+#water.held {
+  cursor: grabbing;
+}
+
 /* The panel */
 
 .panel {
@@ -63,6 +77,49 @@ body {
   display: block;
   font-style: italic;
   color: var(--mist);
+}
+
+.crew {
+  display: grid;
+  margin: 0;
+  padding: 0;
+  list-style: none;
+}
+
+.crew li {
+  display: flex;
+  align-items: center;
+  gap: 0.65rem;
+}
+
+.crew li::before {
+  content: "";
+  flex: none;
+  width: 0.7rem;
+  height: 0.7rem;
+  margin-inline: 4px;
+  border-radius: 50%;
+  background: var(--eel);
+}
+
+.crew .resting::before {
+  outline: 2px solid var(--gold);
+  outline-offset: 2px;
+}
+
+.crew .gap {
+  margin-left: auto;
+  color: var(--mist);
+  font-variant-numeric: tabular-nums;
+}
+
+.crew .resting .gap {
+  color: var(--gold);
+}
+
+.crew [aria-pressed="true"] {
+  color: var(--abyss);
+  background: var(--eel);
 }
 
 @media (max-width: 760px) and (orientation: portrait) {

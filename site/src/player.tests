@@ -20,3 +20,39 @@ pub fn color_at(tab: BrowserTab, canvas: Str, place: Vector) -> TestColor {
   pixel = pixel_of(tab, place)
   tab.color_at(css(canvas), pixel.x, pixel.y)
 }
+
+pub fn point_at(tab: BrowserTab, place: Vector) {
+  pixel = pixel_of(tab, place)
+  tab.point_at(css("#water"), pixel.x, pixel.y)
+}
+
+// Drags from one place to another, and doesn't let go.
+pub fn carry(tab: BrowserTab, from: Vector, to: Vector) {
+  point_at(tab, from)
+  tab.pointer_down()
+  point_at(tab, to)
+}
+
+pub fn drag(tab: BrowserTab, from: Vector, to: Vector) {
+  carry(tab, from, to)
+  tab.pointer_up()
+}
+
+// Where the eels of a square begin.
+pub const start = [
+  vector(-900.0, -1300.0), vector(1300.0, -900.0), vector(900.0, 1300.0), vector(-1300.0, 900.0),
+]
+
+pub fn gaps(tab: BrowserTab) -> List<Text> { tab.texts(css(".crew .gap")) }
+
+// The number of the eel whose head is drawn at each place, once they've had time to swim there.
+pub fn eels_at(tab: BrowserTab, places: [Vector]) -> List<Int> {
+  wait(1s)
+  inks = [(255, 143, 122), (183, 242, 107), (108, 200, 255), (215, 162, 255)]
+  places.filter_map(place => {
+    color = color_at(tab, "#water", place)
+    inks.find_where(
+      ((r, g, b)) => (color.r - r).abs() + (color.g - g).abs() + (color.b - b).abs() < 40
+    )
+  })
+}

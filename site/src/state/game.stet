@@ -1,10 +1,55 @@
 // The lake that's being played, and the eels on it.
 import ../geometry/coast { Coast }
+import ../geometry/plane { Vector }
 import ../lakes/voyage { Stop }
+import ../play/grip { Grip, Touch }
 import ../play/school { School }
+import ../rules/formation { Eel }
 import ../search/survey { survey }
 
 pub var logbook = survey(Stop.nursery.lake())
 pub var school = School(:square)
 
 pub live coast = Coast.of(@logbook.lake.shore)
+
+pub live gaps =
+  @school.formation.corners(@school.pose).map(it => @logbook.lake.shore.gap_in_centimeters(it))
+
+pub live resting = @gaps.map(gap => gap <= @logbook.lake.reach)
+
+pub var grip: Grip? = none
+
+pub fn press(touch: Touch) {
+  if edit @grip is some(grip) and not grip.has(touch.id) {
+    grip.add(@school, touch)
+  } else {
+    @grip = Grip(@school, touch)
+  }
+}
+
+pub fn drag(touch: Touch) {
+  if edit @grip is some(grip) and grip.move(@coast, touch) is some(moved) { @school = moved }
+}
+
+pub fn lift(id: Int) {
+  held = @grip else return
+  if not held.has(id) { return }
+  @grip = none
+  if held.tapped_eel() is some(eel) { toggle_pin(eel) }
+}
+
+pub fn cancel_gesture() {
+  if @grip.take() is some(grip) { @school = grip.before }
+}
+
+pub fn toggle_pin(eel: Eel) { make_move(@school.toggling_pin(@coast, eel)) }
+
+pub fn twist(by: Vector) { make_move(@school.twisted(@coast, by)) }
+
+pub fn regroup() { make_move(School(@school.formation)) }
+
+// While the eels are held, nothing else moves them.
+fn make_move(moved: School?) {
+  if @grip is not none { return }
+  @school = moved else return
+}

@@ -1,25 +1,55 @@
 // The picture of the lake. What lies still is on one canvas, which is painted only when it changes.
 // What moves is on another, in front of it.
 import browser
+import ../geometry/plane { heading, vector }
 import ../paint/brush { camera_of, sharpness, start_picture }
 import ../paint/camera { Camera }
 import ../paint/eels { Swim }
 import ../paint/scene { Scene, paint_scene }
-import ../paint/water { paint_snow }
 import ../paint/seabed { paint_seabed }
+import ../paint/water { paint_snow }
+import ../play/grip { Touch, eel_under }
 import ../rules/lake { Lake }
 import ../state/game
 
 pub view Stage() {
+  var is_over_eel = false
+
   <div class="stage">
     <canvas id="seabed" aria-hidden="true" on.mount={await keep_seabed_painted(element)}></canvas>
     <canvas
       id="water"
       role="img"
       aria-label="The lake and the eels"
+      class.over-eel={@is_over_eel}
+      class.held={game.grip is not none}
       on.mount={await animate(element)}
+      on.pointerdown={if event.button == 0 { game.press(touch_of(event)) }}
+      on.pointermove={
+        game.drag(touch_of(event))
+        @is_over_eel = eel_under(game.school, touch_of(event)) is not none
+      }
+      on.pointerup={game.lift(event.id)}
+      on.pointercancel={game.cancel_gesture()}
+      on.wheel.prevent={roll_wheel(event)}
     ></canvas>
   </div>
+}
+
+fn touch_of(event: PointerEvent) -> Touch {
+  camera = Camera { width: event.width, height: event.height }
+  Touch {
+    id: event.id,
+    at: camera.place_at(event.x, event.y),
+    pixel: camera.millimeters_per_pixel(),
+  }
+}
+
+// The wheel resizes. It turns if it's rolled sideways, or with Shift held.
+fn roll_wheel(event: PointerEvent) {
+  roll = (event.dx + event.dy).clamp(-120.0, 120.0) / 2400.0
+  is_turning = event.shift or event.dx.abs() > event.dy.abs()
+  game.twist(if is_turning { heading(roll) } else { vector((-roll).exp(), 0.0) })
 }
 
 fn keep_seabed_painted(canvas: HTMLCanvasElement) {
@@ -36,7 +66,7 @@ fn keep_seabed_painted(canvas: HTMLCanvasElement) {
   }
 }
 
-live scene = Scene { coast: game.coast, school: game.school }
+live scene = Scene { coast: game.coast, school: game.school, resting: game.resting }
 
 fn animate(canvas: HTMLCanvasElement) {
   pen = canvas.get_context("2d") else return

@@ -1,8 +1,8 @@
-import test_tabs { wait }
+import test_tabs { css, wait }
 import ../geometry/coast { Coast }
-import ../geometry/plane { vector }
+import ../geometry/plane { heading, vector }
 import ../lakes/voyage { Stop }
-import ../player { color_at, open_game }
+import ../player { carry, color_at, drag, eels_at, gaps, open_game, pixel_of, point_at, start }
 
 with test_tabs
 
@@ -22,10 +22,74 @@ test "the pale band is as wide as the reach, on any screen" {
 }
 
 test "each eel's head is drawn on its corner, in its own color" {
+  expect eels_at(open_game(), start) == [0, 1, 2, 3]
+}
+
+test "dragging the water slides the square" {
   tab = open_game()
-  wait(1s)
-  corners = [(-900.0, -1300.0), (1300.0, -900.0), (900.0, 1300.0), (-1300.0, 900.0)]
-  colors = corners.map(((x, y)) => color_at(tab, "#water", vector(x, y)))
-  expect colors.map(it => (it.r, it.g, it.b))
-    == [(255, 143, 122), (183, 242, 107), (108, 200, 255), (215, 162, 255)]
+  drag(tab, vector(0.0, 0.0), vector(1000.0, 500.0))
+  expect eels_at(tab, start.map(it => it + vector(1000.0, 500.0))) == [0, 1, 2, 3]
+}
+
+test "dragging an eel turns and resizes the square about the opposite one" {
+  tab = open_game()
+  drag(tab, start[2], vector(2100.0, 1700.0))
+  corners = [start[0], vector(2100.0, -1300.0), vector(2100.0, 1700.0), vector(-900.0, 1700.0)]
+  expect eels_at(tab, corners) == [0, 1, 2, 3]
+  tab.click("Regroup")
+  expect eels_at(tab, start) == [0, 1, 2, 3]
+}
+
+test "the wheel resizes the square, and a sideways roll turns it" {
+  tab = open_game()
+  for _ in 0..6 { tab.scroll_by(css("#water"), 0.0, -120.0) }
+  grown = start.map(it => it * 0.3.exp())
+  expect eels_at(tab, grown) == [0, 1, 2, 3]
+  for _ in 0..6 { tab.scroll_by(css("#water"), 120.0, 0.0) }
+  expect eels_at(tab, grown.map(it => it.rotate(heading(0.3)))) == [0, 1, 2, 3]
+}
+
+test "a pinch resizes the square, and an interrupted one is taken back" {
+  tab = open_game()
+  (middle, right) = (pixel_of(tab, vector(0.0, 0.0)), pixel_of(tab, vector(500.0, 0.0)))
+  spread = right.x - middle.x
+  tab.finger_down(css("#water"), middle.x - spread, middle.y)
+  tab.finger_down(css("#water"), middle.x + spread, middle.y, finger: 2)
+  tab.finger_move(css("#water"), middle.x - 2.0 * spread, middle.y)
+  tab.finger_move(css("#water"), middle.x + 2.0 * spread, middle.y, finger: 2)
+  expect eels_at(tab, start.map(it => it * 2.0)) == [0, 1, 2, 3]
+  tab.cancel_touch()
+  expect eels_at(tab, start) == [0, 1, 2, 3]
+}
+
+test "Escape takes back a drag, and the rest of it does nothing" {
+  tab = open_game()
+  carry(tab, start[1], vector(3000.0, 0.0))
+  tab.press("escape")
+  point_at(tab, vector(3000.0, 1000.0))
+  tab.pointer_up()
+  expect eels_at(tab, start) == [0, 1, 2, 3]
+}
+
+test "a tap pins an eel to the shore, and its button frees it" {
+  tab = open_game()
+  drag(tab, start[3], start[3])
+  expect tab.attribute("Pin Iris", "aria-pressed") == "true" and gaps(tab)[3] == "on the shore"
+  landing = Coast.of(Stop.nursery.lake().shore).nearest(start[3]).point
+  expect eels_at(tab, [landing]) == [3]
+  tab.click("Pin Iris")
+  expect tab.attribute("Pin Iris", "aria-pressed") == "false"
+    and gaps(tab)[3].starts_with("resting")
+}
+
+test "the list gives each eel's distance from the shore" {
+  coast = Coast.of(Stop.nursery.lake().shore)
+  [coral, fern, sky, iris] =
+    start.map(it => (coast.gap(it) / 10.0).ceil().to_fixed(0)) else panic("four")
+  expect open_game().texts(css(".crew li")) == [
+    "Coral resting, {coral} cm",
+    "Fern {fern} cm away",
+    "Sky {sky} cm away",
+    "Iris {iris} cm away",
+  ]
 }

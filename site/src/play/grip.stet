@@ -1,0 +1,81 @@
+// A drag, a pinch or a tap that's under way.
+import ../geometry/coast { Coast }
+import ../geometry/plane { Vector, distance, ratio }
+import ../rules/formation { Eel }
+import ./school { School }
+
+// A finger, a pen or the mouse, at a place on the seabed. `pixel` is a pixel's width there.
+pub data Touch { id: Int, at: Vector, pixel: F64 }
+
+data Finger { id: Int, from: Vector, at: Vector }
+
+// A press that strays no further than this is a tap.
+const tap_pixels = 5.0
+const grab_pixels = 26.0
+const least_grab = 380.0
+
+pub type Grip {
+  // What to go back to if the gesture is interrupted.
+  pub readonly before: School,
+  pub readonly eel: Eel?,
+  // Each move is worked out afresh from this, so that errors don't build up.
+  start: School,
+  first: Finger,
+  second: Finger? = none,
+  has_moved: Bool = false,
+}
+
+pub fn eel_under(school: School, touch: Touch) -> Eel? {
+  eel = try [0, 1, 2, 3].min_by(it => distance(school.corner(it), touch.at))
+  if distance(school.corner(eel), touch.at) > max(grab_pixels * touch.pixel, least_grab) {
+    return none
+  }
+
+  eel
+}
+
+pub fn Grip.new(school: School, touch: Touch) -> Grip {
+  first = Finger { id: touch.id, from: touch.at, at: touch.at }
+  Grip { before: school, eel: eel_under(school, touch), start: school, first }
+}
+
+pub fn Grip.has(self, id: Int) -> Bool { @first.id == id or @second?.id == id }
+
+// The eel to pin or free if the gesture ends now.
+pub fn Grip.tapped_eel(self) -> Eel? {
+  if @has_moved { none } else { @eel }
+}
+
+// A second finger makes it a pinch, from wherever the first has got to. A third is ignored.
+pub fn Grip.add(edit self, school: School, touch: Touch) {
+  if @second is not none { return }
+  @start = school
+  @eel = none
+  @first.from = @first.at
+  @second = Finger { id: touch.id, from: touch.at, at: touch.at }
+  @has_moved = true
+}
+
+// Returns where the eels go, or none if they stay as they are.
+pub fn Grip.move(edit self, coast: Coast, touch: Touch) -> School? {
+  if @first.id == touch.id {
+    @first.at = touch.at
+  } else if edit @second is some(second) and second.id == touch.id {
+    second.at = touch.at
+  } else {
+    return none
+  }
+
+  shift = @first.at - @first.from
+  if shift.length() > tap_pixels * touch.pixel { @has_moved = true }
+  if not @has_moved { return none }
+  if @second is some(second) { return pinched(@start, coast, @first, second) }
+  eel = @eel else return @start.slid(coast, shift)
+  @start.pulled(coast, eel, @start.corner(eel) + shift)
+}
+
+fn pinched(school: School, coast: Coast, one: Finger, other: Finger) -> School? {
+  twisted = try school.twisted(coast, ratio(other.at - one.at, other.from - one.from))
+  if twisted.pins != :loose { return twisted }
+  twisted.slid(coast, one.at.mix(other.at, 0.5) - one.from.mix(other.from, 0.5))
+}
