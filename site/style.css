@@ -28,9 +28,14 @@ body {
 
 /* The picture */
 
+.sea {
+  display: grid;
+  grid-template-rows: minmax(0, 1fr) auto;
+  min-height: 0;
+}
+
 .stage {
   position: relative;
-  min-height: 0;
   overflow: hidden;
 }
 
@@ -53,6 +58,25 @@ body {
 
 #water.held {
   cursor: grabbing;
+}
+
+/* It keeps one height, so that the lake doesn't jump when the words change. */
+.caption {
+  display: flex;
+  align-items: center;
+  justify-content: center;
+  gap: 1rem;
+  height: 3.75rem;
+  padding-inline: 1.25rem;
+  font-size: 1.02rem;
+  line-height: 1.3;
+  text-align: center;
+  border-top: 1px solid var(--line);
+}
+
+.caption.cheer {
+  color: var(--gold);
+  font-weight: 600;
 }
 
 /* The panel */
@@ -122,6 +146,59 @@ body {
   background: var(--eel);
 }
 
+.tally {
+  display: grid;
+  gap: 0.7rem;
+}
+
+.pips {
+  display: flex;
+  flex-wrap: wrap;
+  gap: 0.7rem;
+  padding-inline: 3px;
+}
+
+.pips span {
+  width: 0.95rem;
+  height: 0.95rem;
+  border: 1.5px solid var(--mist);
+  rotate: 20deg;
+  transition: all 0.6s;
+}
+
+.pips .found {
+  border-color: var(--gold);
+  background: var(--gold);
+  box-shadow: 0 0 10px var(--gold);
+  rotate: 135deg;
+}
+
+.limits {
+  display: grid;
+  gap: 0.3rem;
+  margin: 0;
+}
+
+.limits div {
+  display: flex;
+  justify-content: space-between;
+  gap: 1rem;
+}
+
+.limits dt {
+  color: var(--mist);
+  font: inherit;
+}
+
+.limits dd {
+  margin: 0;
+  font-variant-numeric: tabular-nums;
+}
+
+.limits .unmet * {
+  color: #ff9a9a;
+}
+
 @media (max-width: 760px) and (orientation: portrait) {
   .game {
     display: block;
@@ -131,6 +208,12 @@ body {
 
   .stage {
     aspect-ratio: 1;
+  }
+
+  .caption {
+    height: 5rem;
+    padding-inline: 1rem;
+    font-size: 0.95rem;
   }
 
   .panel {

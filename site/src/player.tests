@@ -1,6 +1,11 @@
 // What page tests share: a player who sees the seabed in millimeters.
 import test_tabs { BrowserTab, TestColor, css, open_blank_tab, wait }
+import ./geometry/placement { Placement }
 import ./geometry/plane { Vector, vector }
+import ./play/school { School }
+import ./rules/formation { Formation }
+import ./rules/lake { Lake }
+import ./search/survey { survey }
 
 // Few frames are needed, and each one is slow in a browser that has no graphics card.
 pub fn open_game(address: Str = "/") -> BrowserTab {
@@ -55,4 +60,26 @@ pub fn eels_at(tab: BrowserTab, places: [Vector]) -> List<Int> {
       ((r, g, b)) => (color.r - r).abs() + (color.g - g).abs() + (color.b - b).abs() < 40
     )
   })
+}
+
+pub fn tally(tab: BrowserTab) -> Text { tab.texts(css(".tally p")).join("") }
+
+pub fn caption(tab: BrowserTab) -> Text { tab.texts(css(".caption p")).join("") }
+
+// The corners of each fit that a lake advertises.
+pub fn answers(lake: Lake) -> List<List<Vector>> {
+  survey(lake).entries.map(entry => Placement.of(entry.pose).corners(lake.formation))
+}
+
+// Regroups, and brings the first and third eels to two places. It doesn't let go of the last.
+pub fn carry_to(tab: BrowserTab, first: Vector, third: Vector, formation: Formation = :square) {
+  tab.click("Regroup")
+  school = School(formation)
+  drag(tab, school.corner(0), first)
+  carry(tab, school.corner(2), third)
+}
+
+pub fn play(tab: BrowserTab, corners: [Vector], formation: Formation = :square) {
+  carry_to(tab, corners[0], corners[2], formation: formation)
+  tab.pointer_up()
 }

@@ -2,7 +2,7 @@
 import browser
 import math { tau }
 import ../geometry/plane { Vector, heading }
-import ./brush { Ink, Pen, glow, stroke, tint, trace_circle, trace_line }
+import ./brush { Ink, Pen, fill, glow, stroke, tint, trace_circle, trace_line, trace_loop }
 
 pub const gold: Ink = "255 214 120"
 pub const white: Ink = "255 255 255"
@@ -27,5 +27,45 @@ pub fn paint_pin(pen: Pen, at: Vector, pixel: F64) {
     outward = heading(tau * (F64(spike) + 0.5) / 4.0)
     trace_line(pen, [at + outward * (0.8 * radius), at + outward * (1.4 * radius)])
     stroke(pen, tint(white, 1.0), 3.5 * pixel)
+  }
+}
+
+// A fit that has been found stays on the lake as a thread of gold.
+pub fn paint_find(pen: Pen, corners: [Vector], is_lit: Bool, pixel: F64) {
+  trace_loop(pen, corners)
+  fill(pen, tint(gold, if is_lit { 0.16 } else { 0.03 }))
+  stroke(
+    pen,
+    tint(gold, if is_lit { 1.0 } else { 0.45 }),
+    if is_lit { 2.5 * pixel } else { 1.25 * pixel },
+  )
+  for corner in corners {
+    trace_circle(pen, corner, 4.5 * pixel)
+    fill(pen, tint(gold, 1.0))
+  }
+}
+
+// The outline that a formation that's too small has to outgrow.
+pub fn paint_minimum(pen: Pen, corners: [Vector], pixel: F64) {
+  trace_loop(pen, corners)
+  pen.set_line_dash([6.0 * pixel, 6.0 * pixel])
+  stroke(pen, tint("255 120 120", 1.0), 2.0 * pixel)
+  pen.set_line_dash(List<F64>())
+}
+
+// Ripples and sparks spread from an eel that came to rest `age` seconds ago.
+pub fn paint_cheer(pen: Pen, at: Vector, age: F64, pixel: F64) {
+  for ripple in 0..3 {
+    share = (age - 0.25 * F64(ripple)) / 1.7
+    if not 0.0 < share < 1.0 { continue }
+    trace_circle(pen, at, 2200.0 * share.sqrt())
+    stroke(pen, tint(gold, 0.7 * (1.0 - share).powi(2)), 2.5 * pixel)
+  }
+
+  if not 0.0 < age < 2.0 { return }
+  for spark in 0..26 {
+    flight = (500.0 + 47.0 * F64(spark)) * (1.0 - (-2.5 * age).exp())
+    trace_circle(pen, at + heading(2.4 * F64(spark)) * flight, 2.2 * pixel)
+    fill(pen, tint("255 240 200", 1.0 - age / 2.0))
   }
 }

@@ -2,9 +2,11 @@
 import ../geometry/coast { Coast }
 import ../geometry/plane { Vector }
 import ../lakes/voyage { Stop }
+import ../play/attempt { attempt, is_new_find }
 import ../play/grip { Grip, Touch }
 import ../play/school { School }
 import ../rules/formation { Eel }
+import ../rules/logbook { Verdict }
 import ../search/survey { survey }
 
 pub var logbook = survey(Stop.nursery.lake())
@@ -17,6 +19,9 @@ pub live gaps =
 
 pub live resting = @gaps.map(gap => gap <= @logbook.lake.reach)
 
+// The verdict on where the eels were last left. It lasts until they move again.
+pub var verdict = Verdict.no_fit
+
 pub var grip: Grip? = none
 
 pub fn press(touch: Touch) {
@@ -28,14 +33,21 @@ pub fn press(touch: Touch) {
 }
 
 pub fn drag(touch: Touch) {
-  if edit @grip is some(grip) and grip.move(@coast, touch) is some(moved) { @school = moved }
+  if edit @grip is some(grip) and grip.move(@coast, touch) is some(moved) {
+    @school = moved
+    @verdict = :no_fit
+  }
 }
 
 pub fn lift(id: Int) {
   held = @grip else return
   if not held.has(id) { return }
   @grip = none
-  if held.tapped_eel() is some(eel) { toggle_pin(eel) }
+  if held.tapped_eel() is some(eel) {
+    toggle_pin(eel)
+  } else if @school.pose != held.before.pose {
+    judge()
+  }
 }
 
 pub fn cancel_gesture() {
@@ -52,4 +64,13 @@ pub fn regroup() { make_move(School(@school.formation)) }
 fn make_move(moved: School?) {
   if @grip is not none { return }
   @school = moved else return
+  judge()
+}
+
+fn judge() {
+  (outcome, pose) = attempt(edit @logbook, @school.pose)
+  @verdict = outcome
+
+  // After a repeat the eels stay put, or a player who's edging away would be pulled back.
+  if is_new_find(outcome) { @school = School { formation: @school.formation, pose } }
 }

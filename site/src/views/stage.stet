@@ -5,9 +5,10 @@ import ../geometry/plane { heading, vector }
 import ../paint/brush { camera_of, sharpness, start_picture }
 import ../paint/camera { Camera }
 import ../paint/eels { Swim }
-import ../paint/scene { Scene, paint_scene }
+import ../paint/scene { Motion, Scene, paint_scene }
 import ../paint/seabed { paint_seabed }
 import ../paint/water { paint_snow }
+import ../play/attempt { is_new_find }
 import ../play/grip { Touch, eel_under }
 import ../rules/lake { Lake }
 import ../state/game
@@ -66,23 +67,36 @@ fn keep_seabed_painted(canvas: HTMLCanvasElement) {
   }
 }
 
-live scene = Scene { coast: game.coast, school: game.school, resting: game.resting }
+live scene = Scene {
+  logbook: game.logbook,
+  coast: game.coast,
+  school: game.school,
+  resting: game.resting,
+  verdict: game.verdict,
+}
 
 fn animate(canvas: HTMLCanvasElement) {
   pen = canvas.get_context("2d") else return
-  var swim = Swim.at(game.school.placement())
+  var motion = at_rest()
   var last_frame = await Window.next_frame()
   loop {
     now = await Window.next_frame()
-    is_calm = Window.matches_media("(prefers-reduced-motion: reduce)")
-    time = if is_calm { 0.0 } else { now / 1000.0 }
-    if is_calm { swim = Swim.at(game.school.placement()) }
-    swim.follow(game.school.placement(), (now - last_frame) / 1000.0)
+    motion = advanced(motion, (now - last_frame) / 1000.0)
     last_frame = now
 
     camera = camera_of(canvas)
     start_picture(pen, camera)
-    paint_scene(pen, camera, @scene, swim, time)
-    paint_snow(pen, camera.extent(), time)
+    paint_scene(pen, camera, @scene, motion)
+    paint_snow(pen, camera.extent(), motion.time)
   }
+}
+
+fn at_rest() -> Motion { Motion { swim: Swim.at(game.school.placement()) } }
+
+fn advanced(take motion: Motion, seconds: F64) -> Motion {
+  if Window.matches_media("(prefers-reduced-motion: reduce)") { return at_rest() }
+  motion.swim.follow(game.school.placement(), seconds)
+  motion.time += seconds
+  motion.cheer = if is_new_find(game.verdict) { motion.cheer + seconds } else { 0.0 }
+  motion
 }

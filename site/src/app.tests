@@ -1,0 +1,68 @@
+import test_tabs { css, wait }
+import ./geometry/plane { vector }
+import ./lakes/voyage { Stop }
+import ./player {
+  answers, caption, carry_to, color_at, drag, eels_at, gaps, open_game, play, start, tally,
+}
+
+with test_tabs
+
+test "a fit counts when it's let go, and the eels then settle onto it" {
+  tab = open_game()
+  square = answers(Stop.nursery.lake())[0]
+  carry_to(tab, square[0] + vector(90.0, 0.0), square[2] + vector(0.0, 110.0))
+  expect caption(tab) == "All four can rest here. Let go!" and tally(tab) == "Found 0 of 1 square"
+  tab.pointer_up()
+  expect caption(tab) == "You found a square! That completes the lake."
+  expect tally(tab) == "Found 1 of 1 square" and tab.count(css(".pips .found")) == 1
+  expect gaps(tab).all(gap => gap is "resting, 0 cm" | "resting, 1 cm")
+  expect eels_at(tab, square) == [0, 1, 2, 3]
+}
+
+test "a fit that's taken back before it's let go doesn't count" {
+  tab = open_game()
+  square = answers(Stop.nursery.lake())[0]
+  carry_to(tab, square[0], square[2])
+  tab.press("escape")
+  tab.pointer_up()
+  expect tally(tab) == "Found 0 of 1 square"
+}
+
+test "the same square with other eels on its corners isn't counted again" {
+  tab = open_game()
+  [a, b, c, d] = answers(Stop.nursery.lake())[0] else panic("a square has four corners")
+  play(tab, [a, b, c, d])
+  for renamed in [[b, c, d, a], [c, d, a, b], [d, a, b, c]] {
+    play(tab, renamed)
+    expect caption(tab).starts_with("You've already found this square.")
+    expect tally(tab) == "Found 1 of 1 square"
+  }
+}
+
+test "a square is drawn in gold once it's found, and not before" {
+  tab = open_game()
+  square = answers(Stop.nursery.lake())[0]
+  wait(1s)
+  expect square.all(corner => color_at(tab, "#water", corner).a < 200)
+  play(tab, square)
+  tab.click("Regroup")
+  wait(2s)
+  for corner in square {
+    color = color_at(tab, "#water", corner)
+    expect (color.r, color.g, color.b, color.a) == (255, 214, 120, 255)
+  }
+}
+
+test "a huddle of resting eels is too small to count" {
+  tab = open_game()
+  drag(tab, start[2], start[0] + vector(-230.0, 300.0))
+  drag(tab, vector(2000.0, 2000.0), vector(2220.0, 1950.0))
+  expect gaps(tab).all(gap => gap.starts_with("resting"))
+  expect caption(tab) == "Too small. Every side has to be longer than 150 cm."
+  expect tally(tab) == "Found 0 of 1 square" and tab.count(css(".unmet")) == 1
+}
+
+test "the limits and the size are shown" {
+  // The first square's side is 2 × √(110² + 20²) cm, which is 223.6.
+  expect open_game().texts(css(".limits dd")) == ["25 cm of the shore", "150 cm", "224 cm"]
+}

@@ -1,0 +1,32 @@
+import random
+import ../lakes/voyage { Stop }
+import ../rules/samples { canal, upright_square }
+import ../search/survey { survey }
+
+test "every advertised fit of the voyage counts, from wherever within reach it's tried" {
+  charted = survey(each(Stop.all).lake())
+  var rng = random.new(1)
+  for at, entry in charted.entries {
+    var tries = 0
+    while tries < 20 {
+      pose = Pose {
+        x: entry.pose.x + rng.between(-120, 120),
+        y: entry.pose.y + rng.between(-120, 120),
+        step_x: entry.pose.step_x + rng.between(-50, 50),
+        step_y: entry.pose.step_y + rng.between(-50, 50),
+      }
+
+      if not charted.lake.fits(pose) { continue }
+      var logbook = copy charted
+      expect attempt(edit logbook, pose).0 == :charted(at)
+      expect attempt(edit logbook, entry.pose).0 == :repeat(at)
+      tries += 1
+    }
+  }
+}
+
+test "a fit still counts if its snuggest neighbor is too small" {
+  var logbook = Logbook(canal(height: 1400), [])
+  pose = upright_square(0, side: 1600)
+  expect attempt(edit logbook, pose) == (:uncharted(0), pose)
+}

@@ -1,0 +1,41 @@
+// The sentence that tells a player what has just happened, or what to try next.
+import ../rules/formation { Formation }
+import ../rules/logbook { Logbook, Verdict }
+import ./crew { crew }
+import ./school { School }
+
+pub fn advice(logbook: Logbook, school: School, verdict: Verdict, is_held: Bool) -> Text {
+  lake = logbook.lake
+  name = lake.formation.name
+  match verdict {
+    :charted(_) => "You found a {name}! {remaining(logbook)}"
+    :uncharted(_) => "You found a {name} that wasn't on the chart! {remaining(logbook)}"
+    :repeat(_) =>
+      "You've already found this {name}. It counts once, whichever eel takes which corner."
+    :no_fit if not lake.is_large_enough(school.pose) => {
+      "Too small. Every side has to be longer than {lake.minimum_size} cm."
+    }
+    :no_fit if is_held and lake.fits(school.pose) => "All four can rest here. Let go!"
+    :no_fit => next_step(school)
+  }
+}
+
+fn remaining(logbook: Logbook) -> Text {
+  count = logbook.entries.size - logbook.found_count()
+  if count == 0 { "That completes the lake." } else { "{count} more to go." }
+}
+
+fn next_step(school: School) -> Text {
+  match school.pins {
+    :loose =>
+      "Get all four eels onto the shore. Drag an eel or the water, and tap an eel to pin it."
+    :one(anchor) =>
+      "{crew[anchor.eel].name} is pinned. Pin a second eel to see where the others could go."
+    :two(_, _) => "Slide the pinned eels along the shore until the other two touch it together."
+  }
+}
+
+// A count of one formation, as in "1 square" or "3 squares".
+pub fn counted(count: Int, formation: Formation) -> Text {
+  count.with_noun(formation.name, formation.plural)
+}

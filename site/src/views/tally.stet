@@ -1,0 +1,27 @@
+// What the lake asks for, and how much of it has been found.
+import ../play/coach { counted }
+import ../state/game
+
+pub view Tally() {
+  live found = game.logbook.found_count()
+  live total = game.logbook.entries.size
+
+  <div class="tally">
+    <p>"Found {@found} of {counted(@total, game.school.formation)}"</p>
+    <div class="pips" aria-hidden="true">
+      for i in 0..@total { <span class.found={i < @found}></span> }
+    </div>
+  </div>
+}
+
+pub view Limits() {
+  live lake = game.logbook.lake
+
+  <dl class="limits">
+    <div><dt>"Every eel within"</dt><dd>"{@lake.reach} cm of the shore"</dd></div>
+    <div><dt>"Every side over"</dt><dd>"{@lake.minimum_size} cm"</dd></div>
+    <div class.unmet={not @lake.is_large_enough(game.school.pose)}>
+      <dt>"Shortest side now"</dt><dd>"{@lake.size_in_centimeters(game.school.pose)} cm"</dd>
+    </div>
+  </dl>
+}
