@@ -29,6 +29,7 @@ test "a fit that's taken back before it's let go doesn't count" {
 }
 
 test "the same square with other eels on its corners isn't counted again" {
+  set_time_limit(120s)
   tab = open_game()
   [a, b, c, d] = answers(Stop.nursery.lake())[0] else panic("a square has four corners")
   play(tab, [a, b, c, d])

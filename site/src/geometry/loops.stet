@@ -31,6 +31,22 @@ pub fn find_crossing(points: [Vector]) -> (Int, Int)? {
   none
 }
 
+// Every point at which one loop crosses another.
+pub fn meetings(one: [Vector], other: [Vector]) -> List<Vector> {
+  var points = List<Vector>()
+  for i, a in one {
+    b = one[(i + 1) % one.size]
+    for j, c in other {
+      d = other[(j + 1) % other.size]
+      if lines_cross(a, b, c, d) {
+        points.push(a.mix(b, (c - a).cross(d - c) / (b - a).cross(d - c)))
+      }
+    }
+  }
+
+  points
+}
+
 // Rounds off every corner, by cutting it a quarter of the way along each side.
 pub fn rounded(points: [Vector]) -> List<Vector> {
   var cut = List<Vector>()

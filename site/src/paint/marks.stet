@@ -1,7 +1,10 @@
 // The marks that tell a player how the eels stand.
 import browser
 import math { tau }
+import ../geometry/coast { Coast }
 import ../geometry/plane { Vector, heading }
+import ../play/crew { crew }
+import ../play/tracks { Track }
 import ./brush { Ink, Pen, fill, glow, stroke, tint, trace_circle, trace_line, trace_loop }
 
 pub const gold: Ink = "255 214 120"
@@ -67,5 +70,33 @@ pub fn paint_cheer(pen: Pen, at: Vector, age: F64, pixel: F64) {
     flight = (500.0 + 47.0 * F64(spark)) * (1.0 - (-2.5 * age).exp())
     trace_circle(pen, at + heading(2.4 * F64(spark)) * flight, 2.2 * pixel)
     fill(pen, tint("255 240 200", 1.0 - age / 2.0))
+  }
+}
+
+pub fn paint_track(pen: Pen, track: Track, pixel: F64) {
+  ink = crew[track.eel].ink
+  trace_loop(pen, track.path)
+  stroke(pen, tint(ink, 0.07), 7.0 * pixel)
+  stroke(pen, tint(ink, 0.42), 1.25 * pixel)
+  for landfall in track.landfalls {
+    trace_circle(pen, landfall, 5.0 * pixel)
+    fill(pen, tint(ink, 1.0))
+    stroke(pen, "#06101c", 1.5 * pixel)
+  }
+}
+
+// Arrows on either side of the eel whose sliding the tracks describe.
+pub fn paint_slider_arrows(pen: Pen, coast: Coast, at: Vector, ink: Ink, pixel: F64) {
+  milepost = coast.nearest(at).milepost
+  for way in [-1.0, 1.0] {
+    tip = coast.at(milepost + way * 2.1 * ring_radius(pixel))
+    back = tip.direction * (-way * 7.0 * pixel)
+    trace_line(pen, [
+      tip.point + back + back.perpendicular(),
+      tip.point,
+      tip.point + back - back.perpendicular(),
+    ])
+    stroke(pen, "#06101c", 6.0 * pixel)
+    stroke(pen, tint(ink, 1.0), 3.0 * pixel)
   }
 }

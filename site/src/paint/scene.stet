@@ -4,12 +4,16 @@ import ../geometry/coast { Coast }
 import ../geometry/placement { Placement }
 import ../play/crew { crew }
 import ../play/school { School }
+import ../play/tracks { Track }
 import ../rules/lake { millimeters }
 import ../rules/logbook { Logbook, Verdict }
 import ./brush { Pen, fill, stroke, tint, trace_loop }
 import ./camera { Camera }
 import ./eels { Swim, paint_eel }
-import ./marks { paint_cheer, paint_find, paint_minimum, paint_pin, paint_ring, white }
+import ./marks {
+  paint_cheer, paint_find, paint_minimum, paint_pin, paint_ring, paint_slider_arrows, paint_track,
+  white,
+}
 import ./water { paint_shimmer }
 
 pub data Scene {
@@ -18,6 +22,7 @@ pub data Scene {
   school: School,
   resting: List<Bool>,
   verdict: Verdict,
+  tracks: List<Track>,
 }
 
 // `time` drives the swimming, and `cheer` is how long ago the latest find was made, in seconds.
@@ -27,6 +32,11 @@ pub fn paint_scene(pen: Pen, camera: Camera, scene: Scene, motion: Motion) {
   pixel = camera.millimeters_per_pixel()
   paint_shimmer(pen, scene.coast, motion.time)
   paint_finds(pen, scene, pixel)
+  for track in scene.tracks { paint_track(pen, track, pixel) }
+  if scene.school.pins is :two(_, slider) {
+    paint_slider_arrows(pen, scene.coast, slider.at, crew[slider.eel].ink, pixel)
+  }
+
   paint_frame(pen, scene, motion.swim.heads, pixel)
   for eel, head in motion.swim.heads.corners(scene.school.formation) {
     paint_cheer(pen, head, motion.cheer, pixel)

@@ -31,7 +31,8 @@ fn next_step(school: School) -> Text {
       "Get all four eels onto the shore. Drag an eel or the water, and tap an eel to pin it."
     :one(anchor) =>
       "{crew[anchor.eel].name} is pinned. Pin a second eel to see where the others could go."
-    :two(_, _) => "Slide the pinned eels along the shore until the other two touch it together."
+    :two(_, _) =>
+      "Slide a pinned eel along the shore. The free eels follow the tracks, and rest at the dots."
   }
 }
 

@@ -19,7 +19,7 @@ const shortest_step = 120.0
 const closest_pins = 900.0
 
 pub fn School.new(formation: Formation) -> School {
-  (step_x, step_y) = if formation == :square { (1100, 200) } else { (770, 140) }
+  (step_x, step_y) = if formation == :square { (1100, 200) } else { (900, 160) }
   School { formation, pose: Pose { x: 0, y: 0, step_x, step_y } }
 }
 
@@ -42,12 +42,16 @@ pub fn School.toggling_pin(self, coast: Coast, eel: Eel) -> School? {
     :two(anchor, slider) if anchor.eel == eel => School { ..self, pins: :one(slider) }
     :two(anchor, slider) if slider.eel == eel => School { ..self, pins: :one(anchor) }
     :loose => @hung_from(coast, eel, @corner(eel))
-    :one(kept) | :two(_, kept) => @strung_from(coast, kept, eel, @corner(eel))
+    :one(kept) | :two(_, kept) => {
+      // The nearest shore is often beside the other pin, and going there would crush the formation.
+      room = (0.9 * distance(kept.at, @corner(eel))).clamp(closest_pins, 3000.0)
+      @strung_from(coast, kept, eel, @corner(eel), room: room)
+    }
   }
 }
 
 // Makes a pinned eel the slider, so that the tracks show what moving it would do.
-pub fn School.led_by(self, eel: Eel) -> School {
+fn School.led_by(self, eel: Eel) -> School {
   match @pins {
     :two(anchor, slider) if anchor.eel == eel => School { ..self, pins: :two(slider, anchor) }
     else => self
@@ -119,11 +123,19 @@ fn School.hung_from(self, coast: Coast, eel: Eel, near: Vector) -> School? {
   @placed(@placement().moved(pin.at - @corner(eel)), :one(pin))
 }
 
-// Keeps the anchor, and pins a second eel to the shore that's nearest to a point.
-fn School.strung_from(self, coast: Coast, anchor: Pin, eel: Eel, near: Vector) -> School? {
+// Keeps the anchor, and pins a second eel to the shore that's nearest to a point, among that which
+// is at least `room` from the anchor.
+fn School.strung_from(
+  self,
+  coast: Coast,
+  anchor: Pin,
+  eel: Eel,
+  near: Vector,
+  room: F64 = closest_pins,
+) -> School? {
   var at = coast.nearest(near).point
-  if distance(at, anchor.at) < closest_pins {
-    clear = coast.points.filter(point => distance(point, anchor.at) >= closest_pins)
+  if distance(at, anchor.at) < room {
+    clear = coast.points.filter(point => distance(point, anchor.at) >= room)
     at = try clear.min_by(point => distance(point, near))
   }
 

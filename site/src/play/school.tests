@@ -90,3 +90,10 @@ test "no lake starts with its eels on a fit, or too small" {
   pose = School(stop.formation).pose
   expect stop.lake().is_large_enough(pose) and not stop.lake().fits(pose)
 }
+
+test "whichever two eels are pinned first, the formation stays large enough" {
+  (lake, one, other) = (each(Stop.all).lake(), each(0..4), each(0..4))
+  coast = Coast.of(lake.shore)
+  school = School(lake.formation).toggling_pin(coast, one)?.toggling_pin(coast, other)
+  expect school is some(it) and lake.is_large_enough(it.pose)
+}

@@ -4,7 +4,8 @@ import ../geometry/plane { Vector }
 import ../lakes/voyage { Stop }
 import ../play/attempt { attempt, is_new_find }
 import ../play/grip { Grip, Touch }
-import ../play/school { School }
+import ../play/school { Pin, School }
+import ../play/tracks { Track, tracks_from }
 import ../rules/formation { Eel }
 import ../rules/logbook { Verdict }
 import ../search/survey { survey }
@@ -18,6 +19,19 @@ pub live gaps =
   @school.formation.corners(@school.pose).map(it => @logbook.lake.shore.gap_in_centimeters(it))
 
 pub live resting = @gaps.map(gap => gap <= @logbook.lake.reach)
+
+// The tracks depend on the anchor and on which eel slides, but not on where that eel has got to.
+live hinge: (Pin, Eel)? = if @school.pins is :two(anchor, slider) {
+  (anchor, slider.eel)
+} else {
+  none
+}
+
+pub live tracks = if @hinge is some((anchor, slider)) {
+  tracks_from(@logbook.lake, anchor, slider)
+} else {
+  List<Track>()
+}
 
 // The verdict on where the eels were last left. It lasts until they move again.
 pub var verdict = Verdict.no_fit

@@ -73,6 +73,7 @@ live scene = Scene {
   school: game.school,
   resting: game.resting,
   verdict: game.verdict,
+  tracks: game.tracks,
 }
 
 fn animate(canvas: HTMLCanvasElement) {

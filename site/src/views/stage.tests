@@ -1,8 +1,12 @@
-import test_tabs { css, wait }
+import test_tabs { BrowserTab, css, wait }
 import ../geometry/coast { Coast }
-import ../geometry/plane { heading, vector }
+import ../geometry/plane { Vector, heading, vector }
 import ../lakes/voyage { Stop }
-import ../player { carry, color_at, drag, eels_at, gaps, open_game, pixel_of, point_at, start }
+import ../play/school { Pin, School }
+import ../play/tracks { tracks_from }
+import ../player {
+  caption, carry, color_at, drag, eels_at, gaps, open_game, pixel_of, point_at, start,
+}
 
 with test_tabs
 
@@ -92,4 +96,34 @@ test "the list gives each eel's distance from the shore" {
     "Sky {sky} cm away",
     "Iris {iris} cm away",
   ]
+}
+
+fn is_track(tab: BrowserTab, place: Vector) -> Bool {
+  wait(1s)
+  color = color_at(tab, "#water", place)
+  color.a > 200 and color.b > color.r + 100
+}
+
+test "two pins show the tracks, and a free eel that's brought to a bead rests there" {
+  tab = open_game()
+  lake = Stop.nursery.lake()
+  anchor = Pin { eel: 0, at: Coast.of(lake.shore).nearest(start[0]).point }
+  sky = tracks_from(lake, anchor, 1)[0]
+  bead = sky.landfalls.max_by(it => it.y) else panic("the track has no landfall")
+
+  tab.click("Pin Coral")
+  expect caption(tab) == "Coral is pinned. Pin a second eel to see where the others could go."
+  expect not is_track(tab, bead)
+  tab.click("Pin Fern")
+  expect caption(tab).starts_with("Slide a pinned eel along the shore")
+  expect is_track(tab, bead)
+  tab.click("Pin Fern")
+  expect not is_track(tab, bead)
+
+  tab.click("Pin Fern")
+  coast = Coast.of(lake.shore)
+  school = School(:square).toggling_pin(coast, 0)?.toggling_pin(coast, 1) else panic("no pins")
+  drag(tab, school.corner(2), bead)
+  expect gaps(tab)[0] == "on the shore" and gaps(tab)[1] == "on the shore"
+  expect gaps(tab)[2].starts_with("resting") and eels_at(tab, [anchor.at, bead]) == [0, 2]
 }
