@@ -10,8 +10,22 @@
   --mist: #93b2c0;
   --shore: #bef5f0;
   --gold: #ffd678;
+  --font-size: 15px;
   --radius: 10px;
   --font-heading: "Iowan Old Style", "Palatino Linotype", Palatino, Georgia, serif;
+}
+
+/* The look's own colors, for buttons and dialogs. */
+:root,
+.dark {
+  --background: #0b1b2b;
+  --card: #0f2436;
+  --popover: #0d2032;
+  --muted: #122a3e;
+  --secondary: #16334a;
+  --accent: #1d405b;
+  --border: #1d384c;
+  --muted-foreground: #a3bfcb;
 }
 
 body {
@@ -197,6 +211,53 @@ body {
 
 .limits .unmet * {
   color: #ff9a9a;
+}
+
+.buttons {
+  display: grid;
+  grid-template-columns: 1fr 1fr;
+  gap: 0.5rem;
+}
+
+.panel footer {
+  display: flex;
+  gap: 0.25rem;
+  margin-top: auto;
+}
+
+/* Dialogs */
+
+.dialog-header {
+  display: flex;
+  align-items: center;
+  justify-content: space-between;
+}
+
+.dialog-header h2 {
+  margin: 0;
+  font-size: 1.6rem;
+  font-weight: 500;
+}
+
+dialog h3 {
+  color: var(--shore);
+  font-size: 1.15rem;
+  font-weight: 500;
+}
+
+dialog.help {
+  width: min(56rem, 100vw - 2rem);
+  max-width: none;
+}
+
+.help section {
+  display: grid;
+  align-content: start;
+  gap: 0.5rem;
+}
+
+.help section > * {
+  margin: 0;
 }
 
 @media (max-width: 760px) and (orientation: portrait) {

@@ -1,12 +1,22 @@
 // Four Corners on the Shore: a puzzle about fitting a square to the edge of a brine lake.
+import icons { Icon }
+import widgets/shortcuts
 import ./state/game
+import ./state/keys
 import ./views/caption { Caption }
 import ./views/crew_list { CrewList }
+import ./views/help { Help }
 import ./views/stage { Stage }
 import ./views/tally { Limits, Tally }
 
 view Page() {
-  <main class="game dark" on.keydown.escape={game.cancel_gesture()}>
+  var listener = shortcuts.Listener()
+  var shows_help = false
+
+  <main
+    class="game dark"
+    on.keydown={if @listener.press(event, keys.commands) is some(key) { keys.run(key) }}
+  >
     <div class="sea">
       <Stage/>
       <Caption/>
@@ -16,7 +26,15 @@ view Page() {
       <Tally/>
       <CrewList/>
       <Limits/>
-      <button on.click={game.regroup()}>"Regroup"</button>
+      <div class="buttons">
+        <button on.click={game.regroup()}><Icon name={icons.rotate_ccw}/>"Regroup"</button>
+      </div>
+      <footer>
+        <button class="ghost" on.click={@shows_help = true}>
+          <Icon name={icons.life_buoy}/>"How to play"
+        </button>
+      </footer>
     </aside>
+    if @shows_help { <Help on.close={@shows_help = false}/> }
   </main>
 }

@@ -101,8 +101,19 @@ pub fn School.pulled(self, coast: Coast, eel: Eel, to: Vector) -> School? {
   }
 }
 
-// Walks a pinned eel this far along the shore, clockwise.
-pub fn School.walked(self, coast: Coast, pin: Pin, length: F64) -> School? {
+// What an arrow key does. It slides loose eels, and walks a pinned one along the shore. With two
+// pins, left and right are for the slider, and up and down for the anchor, and neither changes
+// role.
+pub fn School.nudged(self, coast: Coast, shift: Vector) -> School? {
+  match @pins {
+    :loose => @slid(coast, shift)
+    :one(anchor) => @walked(coast, anchor, shift.x + shift.y)
+    :two(_, slider) if shift.y == 0.0 => @walked(coast, slider, shift.x)
+    :two(anchor, slider) => @walked(coast, anchor, shift.y)?.led_by(slider.eel)
+  }
+}
+
+fn School.walked(self, coast: Coast, pin: Pin, length: F64) -> School? {
   // A slider that meets the anchor hops over it.
   var milepost = coast.nearest(pin.at).milepost + length
   if @led_by(pin.eel).pins is :two(anchor, _) {

@@ -70,6 +70,8 @@ pub fn cancel_gesture() {
 
 pub fn toggle_pin(eel: Eel) { make_move(@school.toggling_pin(@coast, eel)) }
 
+pub fn nudge(shift: Vector) { make_move(@school.nudged(@coast, shift)) }
+
 pub fn twist(by: Vector) { make_move(@school.twisted(@coast, by)) }
 
 pub fn regroup() { make_move(School(@school.formation)) }

@@ -1,0 +1,40 @@
+// Everything that the pointer does can be done from the keyboard too.
+import widgets/shortcuts { Command }
+import ../geometry/plane { heading, vector }
+import ../rules/formation { Eel }
+import ./game
+
+pub type Key = arrow(across: F64, down: F64) | turn(F64) | grow(F64) | pin(Eel) | regroup | cancel
+
+// A step moves an eel by less than the width of the narrowest band. A held key repeats it.
+const step_length = 60.0
+const step_angle = 0.02
+const step_growth = 1.02
+
+pub const commands: List<Command<Key>> = [
+  Command { id: :arrow(-1.0, 0.0), label: "Slide left, or walk the later pin back", keys: "left" },
+  Command { id: :arrow(1.0, 0.0), label: "Slide right, or walk the later pin on", keys: "right" },
+  Command { id: :arrow(0.0, -1.0), label: "Slide up, or walk the earlier pin back", keys: "up" },
+  Command { id: :arrow(0.0, 1.0), label: "Slide down, or walk the earlier pin on", keys: "down" },
+  Command { id: :turn(-step_angle), label: "Turn counterclockwise", keys: "a" },
+  Command { id: :turn(step_angle), label: "Turn clockwise", keys: "d" },
+  Command { id: :grow(step_growth), label: "Grow", keys: "w" },
+  Command { id: :grow(1.0 / step_growth), label: "Shrink", keys: "s" },
+  Command { id: :pin(0), label: "Pin Coral", keys: "1" },
+  Command { id: :pin(1), label: "Pin Fern", keys: "2" },
+  Command { id: :pin(2), label: "Pin Sky", keys: "3" },
+  Command { id: :pin(3), label: "Pin Iris", keys: "4" },
+  Command { id: :regroup, label: "Regroup", keys: "r" },
+  Command { id: :cancel, label: "Take back a drag", keys: "escape" },
+]
+
+pub fn run(key: Key) {
+  match key {
+    :arrow(across, down) => game.nudge(vector(across, down) * step_length)
+    :turn(angle) => game.twist(heading(angle))
+    :grow(factor) => game.twist(vector(factor, 0.0))
+    :pin(eel) => game.toggle_pin(eel)
+    :regroup => game.regroup()
+    :cancel => game.cancel_gesture()
+  }
+}

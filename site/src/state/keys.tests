@@ -1,0 +1,70 @@
+import test_tabs { BrowserTab, role }
+import ../geometry/coast { Coast }
+import ../lakes/voyage { Stop }
+import ../player { answers, caption, carry, carry_to, drag, eels_at, gaps, open_game, start, tally }
+
+with test_tabs
+
+fn hold(tab: BrowserTab, key: Str, steps: Int) {
+  tab.key_down(key)
+  for _ in 1..steps { tab.key_repeat(key) }
+  tab.key_up(key)
+}
+
+test "held keys slide, turn and resize the square" {
+  set_time_limit(120s)
+  tab = open_game()
+  hold(tab, "d", 10)
+  hold(tab, "w", 10)
+  hold(tab, "right", 5)
+  hold(tab, "up", 5)
+  moved = start.map(it => it.rotate(heading(0.2)) * 1.02.powi(10) + vector(300.0, -300.0))
+  expect eels_at(tab, moved) == [0, 1, 2, 3]
+  for (key, steps) in [("a", 10), ("s", 10), ("left", 5), ("down", 5)] { hold(tab, key, steps) }
+  expect eels_at(tab, start) == [0, 1, 2, 3]
+}
+
+test "the arrows walk each of two pinned eels along the shore" {
+  set_time_limit(120s)
+  tab = open_game()
+  coast = Coast.of(Stop.nursery.lake().shore)
+  coral = coast.nearest(start[0])
+  fern = coast.nearest(start[1] + coral.point - start[0])
+  tab.press("1")
+  tab.press("2")
+  hold(tab, "right", 10)
+  hold(tab, "up", 5)
+  hold(tab, "right", 5)
+  places = [coast.at(coral.milepost - 300.0).point, coast.at(fern.milepost + 900.0).point]
+  expect eels_at(tab, places) == [0, 1]
+}
+
+test "a key can make a find, and the next keys can leave it" {
+  set_time_limit(120s)
+  tab = open_game()
+  square = answers(Stop.nursery.lake())[0]
+  shift = vector(0.0, 600.0)
+  carry_to(tab, square[0] + shift, square[2] + shift)
+  tab.pointer_up()
+  for _ in 0..10 {
+    if tally(tab) == "Found 0 of 1 square" { tab.press("up") }
+  }
+
+  expect caption(tab) == "You found a square! That completes the lake."
+  hold(tab, "up", 10)
+  expect eels_at(tab, square.map(it => it - shift)) == [0, 1, 2, 3]
+  expect tally(tab) == "Found 1 of 1 square"
+}
+
+test "keys leave the eels alone during a drag, and while the help is open" {
+  tab = open_game()
+  carry(tab, vector(0.0, 0.0), vector(500.0, 0.0))
+  tab.press("1")
+  tab.pointer_up()
+  tab.click("How to play")
+  expect tab.has_text(role(:dialog), "Turn clockwise")
+  tab.press("r")
+  tab.press("escape")
+  expect not tab.is_visible(role(:dialog))
+  expect eels_at(tab, start.map(it => it + vector(500.0, 0.0))) == [0, 1, 2, 3]
+}

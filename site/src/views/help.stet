@@ -1,0 +1,55 @@
+// How to play.
+import widgets/dialog
+import widgets/shortcuts
+import ../rules/logbook { same_place }
+import ../rules/point { millimeters_per_centimeter }
+import ../state/keys
+import ./parts { DialogHeader }
+
+pub view Help(on.close) {
+  <dialog.Dialog class="help" aria-label="How to play" on.close={on.close()}>
+    <DialogHeader title="How to play" on.close={on.close()}/>
+    <p>
+      "A brine lake is water so salty that it lies on the seabed like a pond. Four eels want to "
+      "rest on its very edge, and they won't break formation to do it."
+    </p>
+    <div class="columns">
+      <section>
+        <h3>"Moving"</h3>
+        <ul>
+          <li><b>"Drag the water"</b>" to slide the formation."</li>
+          <li>
+            <b>"Drag an eel's head"</b>" to turn and resize it. You can also pinch or scroll."
+          </li>
+          <li><b>"Tap an eel's head"</b>" to pin it to the shore, where it can still slide."</li>
+          <li>
+            <b>"Pin two"</b>" to see the tracks that the others follow as one of the two slides. "
+            "Bring a free eel to a dot, and three are resting. If the fourth misses, move the "
+            "other pin a little and try again."
+          </li>
+        </ul>
+        <h3>"What counts"</h3>
+        <ul>
+          <li>"The middle of every eel's head is in the pale band along the shore."</li>
+          <li>"Every side is longer than the lake's minimum. Sides may leave the lake."</li>
+          <li>
+            "It's new: some corner is over {same_place / millimeters_per_centimeter} cm from all "
+            "the corners of each fit that you've found. Swapping eels changes nothing."
+          </li>
+        </ul>
+        <p>
+          "A lake's total is the number of fits that the page has found and checked. There may be "
+          "others, and they count too."
+        </p>
+      </section>
+      <section class="wide-only">
+        <h3>"Keys"</h3>
+        <shortcuts.Sheet commands={keys.commands}/>
+      </section>
+    </div>
+    <p class="muted">
+      "Does every closed curve that never crosses itself pass through the corners of a square? "
+      "Otto Toeplitz asked that in 1911. For shores like these it's known to be so, though the square may be tiny."
+    </p>
+  </dialog.Dialog>
+}
