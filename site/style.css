@@ -16,7 +16,6 @@
 }
 
 /* The look's own colors, for buttons and dialogs. */
-:root,
 .dark {
   --background: #0b1b2b;
   --card: #0f2436;
@@ -86,6 +85,10 @@ body {
   line-height: 1.3;
   text-align: center;
   border-top: 1px solid var(--line);
+}
+
+.caption button {
+  flex: none;
 }
 
 .caption.cheer {
@@ -162,7 +165,27 @@ body {
 
 .tally {
   display: grid;
-  gap: 0.7rem;
+  gap: 0.6rem;
+  padding-block: 1rem 1.2rem;
+  border-block: 1px solid var(--line);
+}
+
+.tally small {
+  color: var(--mist);
+  font-size: 0.75rem;
+  letter-spacing: 0.1em;
+  text-transform: uppercase;
+}
+
+.tally h2 {
+  margin: 0;
+  color: var(--shore);
+  font-size: 1.45rem;
+  font-weight: 500;
+}
+
+.tally p {
+  margin: 0;
 }
 
 .pips {

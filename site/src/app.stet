@@ -1,6 +1,7 @@
 // Four Corners on the Shore: a puzzle about fitting a square to the edge of a brine lake.
 import icons { Icon }
 import widgets/shortcuts
+import widgets/toasts
 import ./state/game
 import ./state/keys
 import ./views/caption { Caption }
@@ -35,6 +36,7 @@ view Page() {
         </button>
       </footer>
     </aside>
+    <toasts.ToastList/>
     if @shows_help { <Help on.close={@shows_help = false}/> }
   </main>
 }

@@ -1,17 +1,20 @@
 // The lake that's being played, and the eels on it.
 import ../geometry/coast { Coast }
 import ../geometry/plane { Vector }
-import ../lakes/voyage { Stop }
+import ../lakes/place { Place }
 import ../play/attempt { attempt, is_new_find }
 import ../play/grip { Grip, Touch }
 import ../play/school { Pin, School }
 import ../play/tracks { Track, tracks_from }
 import ../rules/formation { Eel }
-import ../rules/logbook { Verdict }
+import ../rules/logbook { Logbook, Verdict }
 import ../search/survey { survey }
+import ./saves
+import ./travel
 
-pub var logbook = survey(Stop.nursery.lake())
-pub var school = School(:square)
+pub var place = travel.destination
+pub var logbook = logbook_of(@place)
+pub var school = School(@logbook.lake.formation)
 
 pub live coast = Coast.of(@logbook.lake.shore)
 
@@ -37,6 +40,35 @@ pub live tracks = if @hinge is some((anchor, slider)) {
 pub var verdict = Verdict.no_fit
 
 pub var grip: Grip? = none
+
+task follow_address {
+  restart on travel.destination
+
+  if travel.destination != @place { open(travel.destination) }
+}
+
+task follow_other_tabs {
+  restart on saves.outside_changes
+
+  if saves.outside_changes > 0 {
+    @logbook = logbook_of(@place)
+    @verdict = :no_fit
+  }
+}
+
+fn logbook_of(lake: Place) -> Logbook {
+  var charted = survey(lake.lake())
+  saves.journal.restore(lake, edit charted)
+  charted
+}
+
+fn open(next: Place) {
+  @place = next
+  @logbook = logbook_of(next)
+  @school = School(@logbook.lake.formation)
+  @verdict = :no_fit
+  @grip = none
+}
 
 pub fn press(touch: Touch) {
   if edit @grip is some(grip) and not grip.has(touch.id) {
@@ -88,5 +120,7 @@ fn judge() {
   @verdict = outcome
 
   // After a repeat the eels stay put, or a player who's edging away would be pulled back.
-  if is_new_find(outcome) { @school = School { formation: @school.formation, pose } }
+  if not is_new_find(outcome) { return }
+  @school = School { formation: @school.formation, pose }
+  saves.write(@place, @logbook)
 }

@@ -1,4 +1,5 @@
 // What the lake asks for, and how much of it has been found.
+import ../lakes/voyage { Stop }
 import ../play/coach { counted }
 import ../state/game
 
@@ -7,6 +8,16 @@ pub view Tally() {
   live total = game.logbook.entries.size
 
   <div class="tally">
+    <hgroup>
+      <small>
+        if game.place is :stop(stop) {
+          "Lake {stop.number()} of {Stop.all.size}"
+        } else {
+          "The open sea"
+        }
+      </small>
+      <h2>{game.place.title()}</h2>
+    </hgroup>
     <p>"Found {@found} of {counted(@total, game.school.formation)}"</p>
     <div class="pips" aria-hidden="true">
       for i in 0..@total { <span class.found={i < @found}></span> }

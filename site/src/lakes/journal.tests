@@ -1,0 +1,32 @@
+import ../rules/samples { canal, upright_square }
+
+const here = Place.stop(:nursery)
+
+fn chart() -> Logbook {
+  Logbook(canal(), [upright_square(-2000), upright_square(2000)])
+}
+
+test "saved finds that don't fit, or are repeated, aren't counted" {
+  var journal = Journal {}
+  journal.pages[here.code()] = Page {
+    finds: [upright_square(0, y: 900), upright_square(2000), upright_square(2000)],
+    is_complete: true,
+  }
+
+  var logbook = chart()
+  journal.restore(here, edit logbook)
+  expect logbook.entries.map(it => it.is_found) == [false, true]
+}
+
+test "two tabs' finds are both kept" {
+  var journal = Journal {}
+  for x in [2000, -2000] {
+    var logbook = chart()
+    _ = logbook.record(upright_square(x))
+    journal.write(here, logbook)
+  }
+
+  expect journal.page(here)
+    == Page { finds: [upright_square(-2000), upright_square(2000)], is_complete: true }
+  expect journal.page(Place.stop(:mussels)) == Page {}
+}

@@ -1,0 +1,59 @@
+// Which lake is meant, and the short code that names it in a link.
+import ../rules/formation { Formation }
+import ../rules/lake { Lake }
+import ../rules/shore { Shore }
+import ../search/survey { survey }
+import ./generator { generate_shore }
+import ./voyage { Stop, minimum_size }
+
+pub type Place = stop(Stop) | wild(seed: u32, formation: Formation)
+
+// How far from the shore an eel can rest, on any lake that's off the voyage.
+const open_sea_reach = 15
+
+// A wild lake that hides more fits than this is a chore.
+const most_wild_fits = 8
+
+pub fn Place.lake(self) -> Lake {
+  match self {
+    :stop(stop) => stop.lake()
+    :wild(seed, formation) => open_sea_lake(generate_shore(seed, 2 + seed % 4), formation)
+  }
+}
+
+fn open_sea_lake(take shore: Shore, formation: Formation) -> Lake {
+  Lake { shore, formation, reach: open_sea_reach, minimum_size }
+}
+
+pub fn Place.title(self) -> Text {
+  match self {
+    :stop(stop) => stop.title
+    :wild(seed, _) => "Wild lake {seed}"
+  }
+}
+
+// The first wild lake from this seed on in which a survey finds a few fits.
+pub fn good_wild_place(first_seed: u32, formation: Formation) -> Place {
+  var seed = first_seed
+  loop {
+    place = Place.wild(seed, formation)
+    if 1 <= survey(place.lake()).entries.size <= most_wild_fits { return place }
+    seed = seed +% 1
+  }
+}
+
+pub fn Place.code(self) -> Text {
+  match self {
+    :stop(stop) => stop.name
+    :wild(seed, formation) => "wild.{formation.name}.{seed}"
+  }
+}
+
+pub fn Place.from_code(code: Str) -> Place? {
+  match code.split('.').list() {
+    [name] => Place.stop(try Stop.from_name(name))
+    ["wild", formation, seed] =>
+      Place.wild(try u32.of(try seed.parse_digits(10)), try Formation.from_name(formation))
+    else => none
+  }
+}

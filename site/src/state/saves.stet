@@ -1,0 +1,20 @@
+// The journal, as it's kept in the browser's storage.
+import storage
+import ../lakes/journal { Journal }
+import ../lakes/place { Place }
+import ../rules/logbook { Logbook }
+
+live slot = storage.slot("journal", Journal {}, on.outside_change: @outside_changes += 1)
+
+pub live journal = @slot.value
+
+// This goes up whenever another tab changes the journal.
+pub var outside_changes = 0
+
+pub fn remember_visit(place: Place) {
+  if @journal.last_lake != place.code() { @slot.change(it => it.last_lake = place.code()) }
+}
+
+pub fn write(place: Place, logbook: Logbook) { @slot.change(it => it.write(place, logbook)) }
+
+pub fn forget(place: Place) { @slot.change(it => it.tear_out(place)) }

@@ -1,0 +1,64 @@
+import test_tabs { BrowserTab, css, wait }
+import ../lakes/voyage { Stop }
+import ../player { answers, caption, carry, eels_at, open_game, play, start, tally }
+import ../geometry/plane { vector }
+
+with test_tabs
+
+fn title(tab: BrowserTab) -> List<Text> { tab.texts(css(".tally hgroup > *")) }
+
+test "finishing a lake offers the next, and Back returns to the finished one" {
+  tab = open_game()
+  expect title(tab) == ["Lake 1 of 9", "The Nursery"] and not tab.is_visible("Next lake")
+  play(tab, answers(Stop.nursery.lake())[0])
+  tab.click("Next lake")
+  expect title(tab) == ["Lake 2 of 9", "Mussel Bank"] and tab.address() == "/?lake=mussels"
+  expect tally(tab) == "Found 0 of 1 square" and eels_at(tab, start) == [0, 1, 2, 3]
+  expect tab.texts(css(".limits dd"))[0] == "20 cm of the shore"
+  tab.back()
+  expect title(tab)[1] == "The Nursery" and tally(tab) == "Found 1 of 1 square"
+}
+
+test "a later visit goes on with the last lake and its finds" {
+  set_time_limit(120s)
+  tab = open_game("/?lake=slipper")
+  rectangles = answers(Stop.slipper.lake())
+  play(tab, rectangles[2], formation: :rectangle)
+  expect caption(tab) == "You found a rectangle! 3 more to go."
+  tab.visit("/")
+  expect title(tab)[1] == "Lost Slipper" and tally(tab) == "Found 1 of 4 rectangles"
+  play(tab, rectangles[2][2..] + rectangles[2][..2], formation: :rectangle)
+  expect caption(tab).starts_with("You've already found this rectangle.")
+}
+
+test "two tabs on one lake share their finds" {
+  set_time_limit(120s)
+  (one, other) = (open_game("/?lake=sisters"), open_game("/?lake=sisters"))
+  squares = answers(Stop.sisters.lake())
+  play(one, squares[0])
+  play(other, squares[1])
+  expect tally(one) == "Found 2 of 3 squares" and tally(other) == "Found 2 of 3 squares"
+}
+
+test "a damaged link says so, and opens a lake that works" {
+  tab = open_game("/?lake=wild.squ")
+  expect tab.has_text(css(".toast"), "That link doesn't lead to a lake.")
+  expect title(tab)[1] == "The Nursery" and tab.address() == "/?lake=nursery"
+}
+
+test "a find counts even when it can't be saved" {
+  tab = open_game()
+  tab.set_storage_full(true)
+  play(tab, answers(Stop.nursery.lake())[0])
+  expect tally(tab) == "Found 1 of 1 square"
+}
+
+test "a drag doesn't carry over to another lake" {
+  tab = open_game()
+  play(tab, answers(Stop.nursery.lake())[0])
+  tab.click("Next lake")
+  carry(tab, vector(0.0, 0.0), vector(900.0, 0.0))
+  tab.back()
+  tab.pointer_up()
+  expect eels_at(tab, start) == [0, 1, 2, 3]
+}
