@@ -87,6 +87,10 @@ body {
   border-top: 1px solid var(--line);
 }
 
+.caption p {
+  margin: 0;
+}
+
 .caption button {
   flex: none;
 }
@@ -178,6 +182,7 @@ body {
 }
 
 .tally h2 {
+  font-family: var(--font-heading);
   margin: 0;
   color: var(--shore);
   font-size: 1.45rem;
@@ -188,26 +193,34 @@ body {
   margin: 0;
 }
 
+.formation {
+  width: 1.4rem;
+  height: 1.4rem;
+  fill: transparent;
+  stroke: currentColor;
+  stroke-width: 1.3;
+  stroke-linejoin: round;
+}
+
 .pips {
   display: flex;
   flex-wrap: wrap;
-  gap: 0.7rem;
-  padding-inline: 3px;
+  gap: 0.2rem;
+  color: var(--mist);
 }
 
-.pips span {
-  width: 0.95rem;
-  height: 0.95rem;
-  border: 1.5px solid var(--mist);
-  rotate: 20deg;
-  transition: all 0.6s;
+.pips .formation {
+  display: block;
+  width: 1.8rem;
+  height: 1.8rem;
+  transition: all 0.7s;
 }
 
-.pips .found {
-  border-color: var(--gold);
-  background: var(--gold);
-  box-shadow: 0 0 10px var(--gold);
-  rotate: 135deg;
+.pips .found .formation {
+  color: var(--gold);
+  fill: var(--gold);
+  filter: drop-shadow(0 0 4px var(--gold));
+  rotate: 360deg;
 }
 
 .limits {
@@ -257,6 +270,7 @@ body {
 }
 
 .dialog-header h2 {
+  font-family: var(--font-heading);
   margin: 0;
   font-size: 1.6rem;
   font-weight: 500;
@@ -268,7 +282,8 @@ dialog h3 {
   font-weight: 500;
 }
 
-dialog.help {
+dialog.help,
+dialog.atlas {
   width: min(56rem, 100vw - 2rem);
   max-width: none;
 }
@@ -281,6 +296,67 @@ dialog.help {
 
 .help section > * {
   margin: 0;
+}
+
+.cards {
+  display: grid;
+  grid-template-columns: repeat(auto-fill, minmax(8.75rem, 1fr));
+  gap: 0.6rem;
+  padding: 0;
+  list-style: none;
+  outline: 0;
+}
+
+.cards li {
+  position: relative;
+  margin: 0;
+}
+
+.cards a {
+  display: grid;
+  justify-items: center;
+  padding: 0.5rem 0.25rem 0.7rem;
+  color: inherit;
+  text-align: center;
+  text-decoration: none;
+  background: var(--abyss);
+  border: 1px solid var(--line);
+  border-radius: var(--radius);
+}
+
+.cards a:hover,
+.cards a[aria-current] {
+  border-color: var(--shore);
+}
+
+.cards a svg {
+  width: 7.25rem;
+  height: 7.25rem;
+}
+
+.cards .brine {
+  fill: #114a60;
+  stroke: var(--shore);
+  stroke-width: 90;
+}
+
+.cards .find {
+  fill: rgb(255 214 120 / 0.12);
+  stroke: var(--gold);
+  stroke-width: 80;
+}
+
+.cards small {
+  color: var(--mist);
+}
+
+.cards .complete small {
+  color: var(--gold);
+}
+
+.cards button {
+  position: absolute;
+  inset: 0.25rem 0.25rem auto auto;
 }
 
 @media (max-width: 760px) and (orientation: portrait) {

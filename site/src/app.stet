@@ -1,9 +1,11 @@
 // Four Corners on the Shore: a puzzle about fitting a square to the edge of a brine lake.
 import icons { Icon }
+import widgets/dialog
 import widgets/shortcuts
 import widgets/toasts
 import ./state/game
 import ./state/keys
+import ./views/atlas { Atlas }
 import ./views/caption { Caption }
 import ./views/crew_list { CrewList }
 import ./views/help { Help }
@@ -12,6 +14,7 @@ import ./views/tally { Limits, Tally }
 
 view Page() {
   var listener = shortcuts.Listener()
+  var shows_atlas = false
   var shows_help = false
 
   <main
@@ -30,6 +33,9 @@ view Page() {
       <div class="buttons">
         <button on.click={game.regroup()}><Icon name={icons.rotate_ccw}/>"Regroup"</button>
       </div>
+      <div class="buttons">
+        <button on.click={@shows_atlas = true}><Icon name={icons.map}/>"Lakes"</button>
+      </div>
       <footer>
         <button class="ghost" on.click={@shows_help = true}>
           <Icon name={icons.life_buoy}/>"How to play"
@@ -37,6 +43,8 @@ view Page() {
       </footer>
     </aside>
     <toasts.ToastList/>
+    <dialog.ConfirmDialog/>
+    if @shows_atlas { <Atlas on.close={@shows_atlas = false}/> }
     if @shows_help { <Help on.close={@shows_help = false}/> }
   </main>
 }

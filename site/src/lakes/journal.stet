@@ -13,6 +13,14 @@ pub Journal is Json
 
 pub fn Journal.page(self, place: Place) -> Page { @pages.get(place.code()) else Page {} }
 
+// The lakes that aren't on the voyage, newest first.
+pub fn Journal.own_places(self) -> List<Place> {
+  @pages.keys()
+    .filter_map(code => Place.from_code(code))
+    .filter(it => it is not :stop(_))
+    .reversed()
+}
+
 // Saved finds aren't trusted. The logbook judges each one again, as it would a new one.
 pub fn Journal.restore(self, place: Place, edit logbook: Logbook) {
   for pose in @page(place).finds { _ = logbook.record(pose) }

@@ -36,7 +36,7 @@ pub fn paint_pin(pen: Pen, at: Vector, pixel: F64) {
 // A fit that has been found stays on the lake as a thread of gold.
 pub fn paint_find(pen: Pen, corners: [Vector], is_lit: Bool, pixel: F64) {
   trace_loop(pen, corners)
-  fill(pen, tint(gold, if is_lit { 0.16 } else { 0.03 }))
+  fill(pen, tint(gold, if is_lit { 0.06 } else { 0.015 }))
   stroke(
     pen,
     tint(gold, if is_lit { 1.0 } else { 0.45 }),

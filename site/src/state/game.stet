@@ -70,6 +70,11 @@ fn open(next: Place) {
   @grip = none
 }
 
+pub fn forget(lake: Place) {
+  saves.forget(lake)
+  if lake == @place { open(lake) }
+}
+
 pub fn press(touch: Touch) {
   if edit @grip is some(grip) and not grip.has(touch.id) {
     grip.add(@school, touch)

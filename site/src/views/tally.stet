@@ -2,6 +2,7 @@
 import ../lakes/voyage { Stop }
 import ../play/coach { counted }
 import ../state/game
+import ./parts { FormationIcon }
 
 pub view Tally() {
   live found = game.logbook.found_count()
@@ -20,7 +21,9 @@ pub view Tally() {
     </hgroup>
     <p>"Found {@found} of {counted(@total, game.school.formation)}"</p>
     <div class="pips" aria-hidden="true">
-      for i in 0..@total { <span class.found={i < @found}></span> }
+      for i in 0..@total {
+        <span class.found={i < @found}><FormationIcon formation={game.school.formation}/></span>
+      }
     </div>
   </div>
 }
