@@ -32,8 +32,9 @@ view Page() {
       <Limits/>
       <div class="buttons">
         <button on.click={game.regroup()}><Icon name={icons.rotate_ccw}/>"Regroup"</button>
-      </div>
-      <div class="buttons">
+        <button disabled={not game.can_hint} on.click={game.ask_for_hint()}>
+          <Icon name={icons.lightbulb}/>"Hint"
+        </button>
         <button on.click={@shows_atlas = true}><Icon name={icons.map}/>"Lakes"</button>
       </div>
       <footer>

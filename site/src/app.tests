@@ -1,5 +1,5 @@
-import test_tabs { css, wait }
-import ./geometry/plane { vector }
+import test_tabs { BrowserTab, TestColor, css, wait }
+import ./geometry/plane { Vector, vector }
 import ./lakes/voyage { Stop }
 import ./player {
   answers, caption, carry_to, color_at, drag, eels_at, gaps, open_game, play, start, tally,
@@ -66,4 +66,38 @@ test "a huddle of resting eels is too small to count" {
 test "the limits and the size are shown" {
   // The first square's side is 2 × √(110² + 20²) cm, which is 223.6.
   expect open_game().texts(css(".limits dd")) == ["25 cm of the shore", "150 cm", "224 cm"]
+}
+
+// The corners at which a lantern's white middle is drawn.
+fn lanterns(tab: BrowserTab, corners: [Vector]) -> List<Int> {
+  wait(1s)
+  [0, 1, 2, 3].filter(
+    i => color_at(tab, "#water", corners[i]) == TestColor { r: 255, g: 255, b: 255, a: 255 }
+  )
+}
+
+test "hints light one corner and then the opposite one, and following them finds the square" {
+  set_time_limit(120s)
+  tab = open_game()
+  square = answers(Stop.nursery.lake())[0]
+  expect lanterns(tab, square).is_empty()
+  tab.click("Hint")
+  expect lanterns(tab, square) == [0] and caption(tab).contains("Pin Coral there")
+  tab.click("Pin Fern")
+  tab.press("h")
+  expect tab.attribute("Pin Fern", "aria-pressed") == "false"
+  expect lanterns(tab, square) == [0, 2] and tab.is_disabled("Hint")
+  expect caption(tab) == "Bring Coral and Sky to the lanterns of their colors."
+  play(tab, square)
+  tab.click("Regroup")
+  expect tally(tab) == "Found 1 of 1 square" and lanterns(tab, square).is_empty()
+  expect tab.is_disabled("Hint")
+}
+
+test "a hint stays behind when the lake changes" {
+  tab = open_game()
+  tab.click("Hint")
+  tab.click("Lakes")
+  tab.click(css(".cards a", showing: "Mussel Bank"))
+  expect caption(tab).starts_with("Get all four eels onto the shore.")
 }

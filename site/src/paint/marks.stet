@@ -100,3 +100,13 @@ pub fn paint_slider_arrows(pen: Pen, coast: Coast, at: Vector, ink: Ink, pixel: 
     stroke(pen, tint(ink, 1.0), 3.0 * pixel)
   }
 }
+
+pub fn paint_lantern(pen: Pen, at: Vector, ink: Ink, time: F64, pixel: F64) {
+  pulse = (0.6 * time).floor_mod(1.0)
+  glow(pen, at, 800.0, ink, 0.65)
+  trace_circle(pen, at, 200.0 + 500.0 * pulse)
+  stroke(pen, tint(ink, 1.0 - pulse), 2.0 * pixel)
+  trace_circle(pen, at, 6.5 * pixel)
+  fill(pen, tint(white, 1.0))
+  stroke(pen, tint(ink, 1.0), 3.0 * pixel)
+}

@@ -3,6 +3,7 @@ import browser
 import ../geometry/coast { Coast }
 import ../geometry/placement { Placement }
 import ../play/crew { crew }
+import ../play/hint { Hint }
 import ../play/school { School }
 import ../play/tracks { Track }
 import ../rules/lake { millimeters }
@@ -11,8 +12,8 @@ import ./brush { Pen, fill, stroke, tint, trace_loop }
 import ./camera { Camera }
 import ./eels { Swim, paint_eel }
 import ./marks {
-  paint_cheer, paint_find, paint_minimum, paint_pin, paint_ring, paint_slider_arrows, paint_track,
-  white,
+  paint_cheer, paint_find, paint_lantern, paint_minimum, paint_pin, paint_ring, paint_slider_arrows,
+  paint_track, white,
 }
 import ./water { paint_shimmer }
 
@@ -23,6 +24,7 @@ pub data Scene {
   resting: List<Bool>,
   verdict: Verdict,
   tracks: List<Track>,
+  hint: Hint?,
 }
 
 // `time` drives the swimming, and `cheer` is how long ago the latest find was made, in seconds.
@@ -32,11 +34,7 @@ pub fn paint_scene(pen: Pen, camera: Camera, scene: Scene, motion: Motion) {
   pixel = camera.millimeters_per_pixel()
   paint_shimmer(pen, scene.coast, motion.time)
   paint_finds(pen, scene, pixel)
-  for track in scene.tracks { paint_track(pen, track, pixel) }
-  if scene.school.pins is :two(_, slider) {
-    paint_slider_arrows(pen, scene.coast, slider.at, crew[slider.eel].ink, pixel)
-  }
-
+  paint_guides(pen, scene, motion.time, pixel)
   paint_frame(pen, scene, motion.swim.heads, pixel)
   for eel, head in motion.swim.heads.corners(scene.school.formation) {
     paint_cheer(pen, head, motion.cheer, pixel)
@@ -55,6 +53,17 @@ fn paint_finds(pen: Pen, scene: Scene, pixel: F64) {
     is_lit = scene.verdict is :charted(at) | :uncharted(at) | :repeat(at) and at == i
     paint_find(pen, Placement.of(entry.pose).corners(scene.school.formation), is_lit, pixel)
   }
+}
+
+fn paint_guides(pen: Pen, scene: Scene, time: F64, pixel: F64) {
+  for track in scene.tracks { paint_track(pen, track, pixel) }
+  if scene.school.pins is :two(_, slider) {
+    paint_slider_arrows(pen, scene.coast, slider.at, crew[slider.eel].ink, pixel)
+  }
+
+  hint = scene.hint else return
+  corners = Placement.of(hint.pose).corners(scene.school.formation)
+  for eel in hint.eels() { paint_lantern(pen, corners[eel], crew[eel].ink, time, pixel) }
 }
 
 fn paint_frame(pen: Pen, scene: Scene, placement: Placement, pixel: F64) {

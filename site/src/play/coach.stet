@@ -2,9 +2,16 @@
 import ../rules/formation { Formation }
 import ../rules/logbook { Logbook, Verdict }
 import ./crew { crew }
+import ./hint { Hint }
 import ./school { School }
 
-pub fn advice(logbook: Logbook, school: School, verdict: Verdict, is_held: Bool) -> Text {
+pub fn advice(
+  logbook: Logbook,
+  school: School,
+  verdict: Verdict,
+  hint: Hint?,
+  is_held: Bool,
+) -> Text {
   lake = logbook.lake
   name = lake.formation.name
   match verdict {
@@ -16,13 +23,19 @@ pub fn advice(logbook: Logbook, school: School, verdict: Verdict, is_held: Bool)
       "Too small. Every side has to be longer than {lake.minimum_size} cm."
     }
     :no_fit if is_held and lake.fits(school.pose) => "All four can rest here. Let go!"
-    :no_fit => next_step(school)
+    :no_fit => if hint is some(it) { about_hint(it) } else { next_step(school) }
   }
 }
 
 fn remaining(logbook: Logbook) -> Text {
   count = logbook.entries.size - logbook.found_count()
   if count == 0 { "That completes the lake." } else { "{count} more to go." }
+}
+
+fn about_hint(hint: Hint) -> Text {
+  names = hint.eels().map(eel => crew[eel].name).join(" and ")
+  if hint.shows_both { return "Bring {names} to the lanterns of their colors." }
+  "A lantern marks one corner. Pin {names} there, and slide a second pin round the shore."
 }
 
 fn next_step(school: School) -> Text {

@@ -4,6 +4,7 @@ import ../geometry/plane { Vector }
 import ../lakes/place { Place }
 import ../play/attempt { attempt, is_new_find }
 import ../play/grip { Grip, Touch }
+import ../play/hint { Hint, first_hint }
 import ../play/school { Pin, School }
 import ../play/tracks { Track, tracks_from }
 import ../rules/formation { Eel }
@@ -41,6 +42,17 @@ pub var verdict = Verdict.no_fit
 
 pub var grip: Grip? = none
 
+// A hint goes out once its fit has been found.
+var latest_hint: Hint? = none
+
+pub live hint = if @latest_hint is some(it) and not @logbook.has_found(it.pose) {
+  @latest_hint
+} else {
+  none
+}
+
+pub live can_hint = @hint?.shows_both != true and @logbook.found_count() < @logbook.entries.size
+
 task follow_address {
   restart on travel.destination
 
@@ -68,6 +80,7 @@ fn open(next: Place) {
   @school = School(@logbook.lake.formation)
   @verdict = :no_fit
   @grip = none
+  @latest_hint = none
 }
 
 pub fn forget(lake: Place) {
@@ -112,6 +125,18 @@ pub fn nudge(shift: Vector) { make_move(@school.nudged(@coast, shift)) }
 pub fn twist(by: Vector) { make_move(@school.twisted(@coast, by)) }
 
 pub fn regroup() { make_move(School(@school.formation)) }
+
+pub fn ask_for_hint() {
+  if @grip is not none or not @can_hint { return }
+  @verdict = :no_fit
+  if @hint is some(it) {
+    // Pins could keep the two eels from reaching their lanterns.
+    @school.pins = :loose
+    @latest_hint = Hint { ..it, shows_both: true }
+  } else {
+    @latest_hint = first_hint(@logbook, @school.pose)
+  }
+}
 
 // While the eels are held, nothing else moves them.
 fn make_move(moved: School?) {

@@ -4,7 +4,14 @@ import ../geometry/plane { heading, vector }
 import ../rules/formation { Eel }
 import ./game
 
-pub type Key = arrow(across: F64, down: F64) | turn(F64) | grow(F64) | pin(Eel) | regroup | cancel
+pub type Key =
+  | arrow(across: F64, down: F64)
+  | turn(F64)
+  | grow(F64)
+  | pin(Eel)
+  | regroup
+  | hint
+  | cancel
 
 // A step moves an eel by less than the width of the narrowest band. A held key repeats it.
 const step_length = 60.0
@@ -25,6 +32,7 @@ pub const commands: List<Command<Key>> = [
   Command { id: :pin(2), label: "Pin Sky", keys: "3" },
   Command { id: :pin(3), label: "Pin Iris", keys: "4" },
   Command { id: :regroup, label: "Regroup", keys: "r" },
+  Command { id: :hint, label: "Hint", keys: "h" },
   Command { id: :cancel, label: "Take back a drag", keys: "escape" },
 ]
 
@@ -35,6 +43,7 @@ pub fn run(key: Key) {
     :grow(factor) => game.twist(vector(factor, 0.0))
     :pin(eel) => game.toggle_pin(eel)
     :regroup => game.regroup()
+    :hint => game.ask_for_hint()
     :cancel => game.cancel_gesture()
   }
 }

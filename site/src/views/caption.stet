@@ -7,7 +7,9 @@ import ../state/travel
 
 pub view Caption() {
   <div class="caption" class.cheer={is_new_find(game.verdict)}>
-    <p role="status">{advice(game.logbook, game.school, game.verdict, game.grip is not none)}</p>
+    <p role="status">
+      {advice(game.logbook, game.school, game.verdict, game.hint, game.grip is not none)}
+    </p>
     if game.logbook.is_complete() {
       <button class="primary" on.click={travel.go_on()}>
         "Next lake"<Icon name={icons.arrow_right}/>

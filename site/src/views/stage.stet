@@ -74,6 +74,7 @@ live scene = Scene {
   resting: game.resting,
   verdict: game.verdict,
   tracks: game.tracks,
+  hint: game.hint,
 }
 
 fn animate(canvas: HTMLCanvasElement) {
