@@ -1,6 +1,27 @@
 // Closed lines, given as lists of points in which the last is joined to the first.
 import ./plane { Vector }
 
+// A lake is this wide or tall, which leaves a margin of seabed round it.
+const lake_extent = 8600.0
+
+fn bounds(points: [Vector]) -> (Vector, Vector) {
+  var low = points[0], high = points[0]
+  for point in points { (low, high) = (low.min(point), high.max(point)) }
+  (low, high)
+}
+
+// The larger of the width and the height.
+pub fn extent(points: [Vector]) -> F64 {
+  (low, high) = bounds(points)
+  (high - low).max_abs_component()
+}
+
+pub fn filling_seabed(points: [Vector]) -> List<Vector> {
+  (low, high) = bounds(points)
+  scale = lake_extent / extent(points)
+  points.map(point => (point - low.mix(high, 0.5)) * scale)
+}
+
 pub fn area(points: [Vector]) -> F64 {
   var twice = 0.0
   for i, point in points { twice += point.cross(points[(i + 1) % points.size]) }
@@ -29,6 +50,17 @@ pub fn find_crossing(points: [Vector]) -> (Int, Int)? {
   }
 
   none
+}
+
+// Cuts a loop in two wherever it crosses itself, and keeps the larger part.
+pub fn untangled(take points: List<Vector>) -> List<Vector> {
+  while find_crossing(points) is some((early, late)) {
+    between = points[early + 1..=late].list()
+    around = points[..=early] + points[late + 1..]
+    points = if area(between) > area(around) { between } else { around }
+  }
+
+  points
 }
 
 // Every point at which one loop crosses another.

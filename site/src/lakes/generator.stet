@@ -2,21 +2,20 @@
 import math { tau }
 import random { Rng }
 import ../geometry/coast { Coast }
-import ../geometry/plane { Vector, heading, vector }
+import ../geometry/loops { filling_seabed }
+import ../geometry/plane { Vector, heading }
 import ../rules/shore { Shore }
 
 // How much a shore bends, from a plump pool to one that's all arms and inlets.
 pub type Winding = Int where 1 <= it <= 5
 
 const shore_points = 240
-const half_width = 4300.0
 
 pub fn generate_shore(seed: Int, winding: Winding) -> Shore {
   var rng = random.new(seed)
   var points = blob(edit rng, winding)
   for _ in 0..winding + 2 { ripple(edit points, edit rng) }
-  fill_seabed(edit points)
-  Coast(Coast(points).spaced(shore_points)).to_shore()
+  Coast(Coast(filling_seabed(points)).spaced(shore_points)).to_shore()
 }
 
 // A circle whose radius rises and falls in a few waves. It stays positive, so there's no crossing.
@@ -45,11 +44,4 @@ fn ripple(edit points: List<Vector>, edit rng: Rng) {
   for edit point in points {
     point += direction.perpendicular() * (height * (frequency * point.dot(direction) + phase).sin())
   }
-}
-
-fn fill_seabed(edit points: List<Vector>) {
-  var low = points[0], high = points[0]
-  for point in points { (low, high) = (low.min(point), high.max(point)) }
-  scale = 2.0 * half_width / (high - low).max_abs_component()
-  for edit point in points { point = (point - low.mix(high, 0.5)) * scale }
 }

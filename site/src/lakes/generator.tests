@@ -5,7 +5,7 @@ test "a shore is one wide loop that never crosses itself" {
   points = Coast.of(shore).points
   expect find_crossing(points) is none
   expect area(points) > 12_000_000.0
-  expect points.all(point => point.max_abs_component() <= half_width)
+  expect points.all(point => point.max_abs_component() <= 4300.0)
 }
 
 test "a seed always gives the same shore, and another seed gives another" {

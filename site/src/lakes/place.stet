@@ -4,9 +4,13 @@ import ../rules/lake { Lake }
 import ../rules/shore { Shore }
 import ../search/survey { survey }
 import ./generator { generate_shore }
+import ./sketch { Sketch }
 import ./voyage { Stop, minimum_size }
 
-pub type Place = stop(Stop) | wild(seed: u32, formation: Formation)
+pub type Place =
+  | stop(Stop)
+  | wild(seed: u32, formation: Formation)
+  | drawn(sketch: Sketch, formation: Formation)
 
 // How far from the shore an eel can rest, on any lake that's off the voyage.
 const open_sea_reach = 15
@@ -18,6 +22,7 @@ pub fn Place.lake(self) -> Lake {
   match self {
     :stop(stop) => stop.lake()
     :wild(seed, formation) => open_sea_lake(generate_shore(seed, 2 + seed % 4), formation)
+    :drawn(sketch, formation) => open_sea_lake(sketch.shore(), formation)
   }
 }
 
@@ -28,7 +33,31 @@ fn open_sea_lake(take shore: Shore, formation: Formation) -> Lake {
 pub fn Place.title(self) -> Text {
   match self {
     :stop(stop) => stop.title
-    :wild(seed, _) => "Wild lake {seed}"
+    :wild(seed, _) => made_up_name(seed)
+    :drawn(sketch, _) => made_up_name(sketch.shore().points.sum(point => point.x.abs()))
+  }
+}
+
+const moods = [
+  "Amber", "Quiet", "Pale", "Drowsy", "Crooked", "Velvet", "Bitter", "Misty", "Inky", "Lonely",
+  "Glassy",
+]
+
+const basins = [
+  "Hollow", "Pool", "Mere", "Basin", "Tarn", "Lagoon", "Seep", "Cauldron", "Mirror", "Deep", "Well",
+  "Slough", "Loch",
+]
+
+fn made_up_name(number: Int) -> Text {
+  "{moods[number % moods.size]} {basins[number % basins.size]}"
+}
+
+// The same shore, for another formation. A stop of the voyage keeps its own.
+pub fn Place.for_formation(self, formation: Formation) -> Place {
+  match self {
+    :stop(_) => self
+    :wild(seed, _) => :wild(seed, formation)
+    :drawn(sketch, _) => :drawn(sketch, formation)
   }
 }
 
@@ -46,6 +75,7 @@ pub fn Place.code(self) -> Text {
   match self {
     :stop(stop) => stop.name
     :wild(seed, formation) => "wild.{formation.name}.{seed}"
+    :drawn(sketch, formation) => "drawn.{formation.name}.{sketch.code()}"
   }
 }
 
@@ -54,6 +84,8 @@ pub fn Place.from_code(code: Str) -> Place? {
     [name] => Place.stop(try Stop.from_name(name))
     ["wild", formation, seed] =>
       Place.wild(try u32.of(try seed.parse_digits(10)), try Formation.from_name(formation))
+    ["drawn", formation, sketch] =>
+      Place.drawn(try Sketch.from_code(sketch), try Formation.from_name(formation))
     else => none
   }
 }

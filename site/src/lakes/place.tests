@@ -1,5 +1,10 @@
-test "a place's code leads back to it" (place: Place) {
-  expect Place.from_code(place.code()) == place
+import ../geometry/coast { Coast }
+
+test "a place's code leads back to it" (stop: Stop, seed: u32, formation: Formation) {
+  sketch = Sketch.from_stroke(Coast.of(stop.lake().shore).points)
+  for place in [Place.stop(stop), Place.wild(seed, formation), Place.drawn(sketch, formation)] {
+    expect Place.from_code(place.code()) == place
+  }
 }
 
 test "a code that's damaged leads nowhere" {
