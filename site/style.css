@@ -73,6 +73,10 @@ body {
   cursor: grabbing;
 }
 
+#water.drawing {
+  cursor: crosshair;
+}
+
 /* It keeps one height, so that the lake doesn't jump when the words change. */
 .caption {
   display: flex;
@@ -122,6 +126,13 @@ body {
   display: block;
   font-style: italic;
   color: var(--mist);
+}
+
+.own-tools {
+  display: flex;
+  justify-content: space-between;
+  align-items: center;
+  gap: 0.5rem;
 }
 
 .crew {

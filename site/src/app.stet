@@ -1,16 +1,14 @@
 // Four Corners on the Shore: a puzzle about fitting a square to the edge of a brine lake.
-import icons { Icon }
 import widgets/dialog
 import widgets/shortcuts
 import widgets/toasts
-import ./state/game
+import widgets/tooltips
 import ./state/keys
 import ./views/atlas { Atlas }
 import ./views/caption { Caption }
-import ./views/crew_list { CrewList }
 import ./views/help { Help }
+import ./views/panel { Panel }
 import ./views/stage { Stage }
-import ./views/tally { Limits, Tally }
 
 view Page() {
   var listener = shortcuts.Listener()
@@ -25,27 +23,11 @@ view Page() {
       <Stage/>
       <Caption/>
     </div>
-    <aside class="panel">
-      <h1>"Four Corners " <span>"on the Shore"</span></h1>
-      <Tally/>
-      <CrewList/>
-      <Limits/>
-      <div class="buttons">
-        <button on.click={game.regroup()}><Icon name={icons.rotate_ccw}/>"Regroup"</button>
-        <button disabled={not game.can_hint} on.click={game.ask_for_hint()}>
-          <Icon name={icons.lightbulb}/>"Hint"
-        </button>
-        <button on.click={@shows_atlas = true}><Icon name={icons.map}/>"Lakes"</button>
-      </div>
-      <footer>
-        <button class="ghost" on.click={@shows_help = true}>
-          <Icon name={icons.life_buoy}/>"How to play"
-        </button>
-      </footer>
-    </aside>
-    <toasts.ToastList/>
-    <dialog.ConfirmDialog/>
+    <Panel on.atlas={@shows_atlas = true} on.help={@shows_help = true}/>
     if @shows_atlas { <Atlas on.close={@shows_atlas = false}/> }
     if @shows_help { <Help on.close={@shows_help = false}/> }
+    <dialog.ConfirmDialog/>
+    <toasts.ToastList/>
+    <tooltips.Tooltips/>
   </main>
 }

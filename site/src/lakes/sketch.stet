@@ -24,7 +24,7 @@ const longest_shore = 90_000.0
 
 // Closes a stroke, trims it to its largest loop, and enlarges or shrinks that to fill the seabed.
 pub fn Sketch.from_stroke(stroke: [Vector]) -> Sketch {
-  if stroke.size < 3 or extent(stroke) < smallest_drawing { fail Flaw.too_small }
+  if stroke.is_empty() or extent(stroke) < smallest_drawing { fail Flaw.too_small }
   largest = untangled(Coast(stroke).spaced(8 * outline_points))
   if largest.size < 3 or area(largest) < 0.01 * extent(stroke).powi(2) { fail Flaw.too_thin }
   outline = untangled(Coast(filling_seabed(largest)).spaced(outline_points))

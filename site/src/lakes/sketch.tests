@@ -25,7 +25,7 @@ test "a figure of eight keeps its larger loop" {
 test "a dot, a line and a sliver are refused" {
   expect Sketch.from_stroke([]) fails Flaw.too_small
   expect Sketch.from_stroke(stroke_of([(0, 0), (300, 0), (0, 300)])) fails Flaw.too_small
-  expect Sketch.from_stroke(stroke_of([(0, 0), (2000, 0), (4000, 0)])) fails Flaw.too_thin
+  expect Sketch.from_stroke(stroke_of([(0, 0), (4000, 0)])) fails Flaw.too_thin
   expect Sketch.from_stroke(stroke_of([(0, 0), (8000, 0), (4000, 500)])) fails Flaw.too_thin
 }
 

@@ -96,7 +96,7 @@ pub fn press(touch: Touch) {
   }
 }
 
-pub fn drag(touch: Touch) {
+pub fn move(touch: Touch) {
   if edit @grip is some(grip) and grip.move(@coast, touch) is some(moved) {
     @school = moved
     @verdict = :no_fit

@@ -2,6 +2,7 @@
 import widgets/shortcuts { Command }
 import ../geometry/plane { heading, vector }
 import ../rules/formation { Eel }
+import ./drawing
 import ./game
 
 pub type Key =
@@ -33,10 +34,15 @@ pub const commands: List<Command<Key>> = [
   Command { id: :pin(3), label: "Pin Iris", keys: "4" },
   Command { id: :regroup, label: "Regroup", keys: "r" },
   Command { id: :hint, label: "Hint", keys: "h" },
-  Command { id: :cancel, label: "Take back a drag", keys: "escape" },
+  Command { id: :cancel, label: "Take back a drag, or stop drawing", keys: "escape" },
 ]
 
 pub fn run(key: Key) {
+  if drawing.is_on {
+    if key == :cancel { drawing.end() }
+    return
+  }
+
   match key {
     :arrow(across, down) => game.nudge(vector(across, down) * step_length)
     :turn(angle) => game.twist(heading(angle))

@@ -1,6 +1,6 @@
 // The journal, as it's kept in the browser's storage.
 import storage
-import ../lakes/journal { Journal }
+import ../lakes/journal { Journal, Page }
 import ../lakes/place { Place }
 import ../rules/logbook { Logbook }
 
@@ -16,5 +16,10 @@ pub fn remember_visit(place: Place) {
 }
 
 pub fn write(place: Place, logbook: Logbook) { @slot.change(it => it.write(place, logbook)) }
+
+// Gives a lake a page, so that it's listed before anything has been found in it.
+pub fn keep(place: Place) {
+  @slot.change(it => { _ = it.pages.get_or_insert(place.code(), Page {}) })
+}
 
 pub fn forget(place: Place) { @slot.change(it => it.tear_out(place)) }

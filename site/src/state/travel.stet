@@ -25,7 +25,9 @@ task keep_address {
   if @code != @fallback.code() { router.replace(address_of(@fallback)) }
 }
 
-pub fn go_to(place: Place) { router.push(address_of(place)) }
+pub fn go_to(place: Place) {
+  if place != @destination { router.push(address_of(place)) }
+}
 
 pub fn go_wild(formation: Formation) {
   go_to(good_wild_place(u32(Random.below(100_000)), formation))

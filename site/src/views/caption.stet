@@ -2,15 +2,22 @@
 import icons { Icon }
 import ../play/attempt { is_new_find }
 import ../play/coach { advice }
+import ../state/drawing
 import ../state/game
 import ../state/travel
 
+live words = if drawing.is_on {
+  drawing.flaw?.advice else "Draw a loop on the seabed, in one stroke."
+} else {
+  advice(game.logbook, game.school, game.verdict, game.hint, game.grip is not none)
+}
+
 pub view Caption() {
-  <div class="caption" class.cheer={is_new_find(game.verdict)}>
-    <p role="status">
-      {advice(game.logbook, game.school, game.verdict, game.hint, game.grip is not none)}
-    </p>
-    if game.logbook.is_complete() {
+  <div class="caption" class.cheer={is_new_find(game.verdict) and not drawing.is_on}>
+    <p role="status">{@words}</p>
+    if drawing.is_on {
+      <button on.click={drawing.end()}>"Stop drawing"</button>
+    } else if game.logbook.is_complete() {
       <button class="primary" on.click={travel.go_on()}>
         "Next lake"<Icon name={icons.arrow_right}/>
       </button>

@@ -7,10 +7,12 @@ import ../paint/camera { Camera }
 import ../paint/eels { Swim }
 import ../paint/scene { Motion, Scene, paint_scene }
 import ../paint/seabed { paint_seabed }
+import ../paint/sketching { paint_stroke }
 import ../paint/water { paint_snow }
 import ../play/attempt { is_new_find }
 import ../play/grip { Touch, eel_under }
 import ../rules/lake { Lake }
+import ../state/drawing
 import ../state/game
 
 pub view Stage() {
@@ -23,15 +25,16 @@ pub view Stage() {
       role="img"
       aria-label="The lake and the eels"
       class.over-eel={@is_over_eel}
+      class.drawing={drawing.is_on}
       class.held={game.grip is not none}
       on.mount={await animate(element)}
-      on.pointerdown={if event.button == 0 { game.press(touch_of(event)) }}
+      on.pointerdown={if event.button == 0 { press(touch_of(event)) }}
       on.pointermove={
-        game.drag(touch_of(event))
+        move(touch_of(event))
         @is_over_eel = eel_under(game.school, touch_of(event)) is not none
       }
-      on.pointerup={game.lift(event.id)}
-      on.pointercancel={game.cancel_gesture()}
+      on.pointerup={lift(event.id)}
+      on.pointercancel={cancel()}
       on.wheel.prevent={roll_wheel(event)}
     ></canvas>
   </div>
@@ -46,18 +49,37 @@ fn touch_of(event: PointerEvent) -> Touch {
   }
 }
 
+fn press(touch: Touch) {
+  if drawing.is_on { drawing.press(touch) } else { game.press(touch) }
+}
+
+fn move(touch: Touch) {
+  if drawing.is_on { drawing.move(touch) } else { game.move(touch) }
+}
+
+fn lift(id: Int) {
+  if drawing.is_on { drawing.lift(id) } else { game.lift(id) }
+}
+
+fn cancel() {
+  if drawing.is_on { drawing.drop_stroke() } else { game.cancel_gesture() }
+}
+
 // The wheel resizes. It turns if it's rolled sideways, or with Shift held.
 fn roll_wheel(event: PointerEvent) {
+  if drawing.is_on { return }
   roll = (event.dx + event.dy).clamp(-120.0, 120.0) / 2400.0
   is_turning = event.shift or event.dx.abs() > event.dy.abs()
   game.twist(if is_turning { heading(roll) } else { vector((-roll).exp(), 0.0) })
 }
 
+live shown_lake: Lake? = if drawing.is_on { none } else { game.logbook.lake }
+
 fn keep_seabed_painted(canvas: HTMLCanvasElement) {
   pen = canvas.get_context("2d") else return
   var painted: (Camera, F64, Lake?)? = none
   loop {
-    wanted = (camera_of(canvas), sharpness(), some(game.logbook.lake))
+    wanted = (camera_of(canvas), sharpness(), @shown_lake)
     if painted != wanted {
       paint_seabed(pen, wanted.0, wanted.2)
       painted = wanted
@@ -88,7 +110,12 @@ fn animate(canvas: HTMLCanvasElement) {
 
     camera = camera_of(canvas)
     start_picture(pen, camera)
-    paint_scene(pen, camera, @scene, motion)
+    if drawing.is_on {
+      paint_stroke(pen, drawing.stroke, camera.millimeters_per_pixel())
+    } else {
+      paint_scene(pen, camera, @scene, motion)
+    }
+
     paint_snow(pen, camera.extent(), motion.time)
   }
 }

@@ -19,7 +19,11 @@ pub view Tally() {
       </small>
       <h2>{game.place.title()}</h2>
     </hgroup>
-    <p>"Found {@found} of {counted(@total, game.school.formation)}"</p>
+    if @total == 0 {
+      <p>"The page found no {game.school.formation.plural} here. Can you?"</p>
+    } else {
+      <p>"Found {@found} of {counted(@total, game.school.formation)}"</p>
+    }
     <div class="pips" aria-hidden="true">
       for i in 0..@total {
         <span class.found={i < @found}><FormationIcon formation={game.school.formation}/></span>
