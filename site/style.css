@@ -27,13 +27,14 @@
   --muted-foreground: #a3bfcb;
 }
 
+html,
 body {
   background: var(--abyss);
 }
 
 .game {
   display: grid;
-  grid-template-columns: minmax(0, 1fr) 22rem;
+  grid-template-columns: minmax(0, 1fr) clamp(19rem, 28vw, 22rem);
   height: 100dvh;
   color: var(--foam);
   background: var(--abyss);
@@ -85,7 +86,7 @@ body {
   gap: 1rem;
   height: 3.75rem;
   padding-inline: 1.25rem;
-  font-size: 1.02rem;
+  font-size: clamp(0.8rem, 1.6vw, 1.02rem);
   line-height: 1.3;
   text-align: center;
   border-top: 1px solid var(--line);
@@ -117,6 +118,7 @@ body {
 }
 
 .panel h1 {
+  margin: 0;
   font-size: 1.7rem;
   font-weight: 500;
   line-height: 1.1;
@@ -137,6 +139,7 @@ body {
 
 .crew {
   display: grid;
+  gap: 2px;
   margin: 0;
   padding: 0;
   list-style: none;
@@ -370,11 +373,14 @@ dialog.atlas {
   inset: 0.25rem 0.25rem auto auto;
 }
 
+/* On a phone, the title goes above the lake and the rest of the panel below it. */
 @media (max-width: 760px) and (orientation: portrait) {
   .game {
-    display: block;
+    display: flex;
+    flex-direction: column;
     height: auto;
     min-height: 100dvh;
+    background: var(--deep);
   }
 
   .stage {
@@ -382,13 +388,40 @@ dialog.atlas {
   }
 
   .caption {
-    height: 5rem;
-    padding-inline: 1rem;
+    height: auto;
+    min-height: 4.75rem;
+    padding: 0.5rem 1rem;
     font-size: 0.95rem;
+    background: var(--abyss);
   }
 
   .panel {
-    padding: 1rem;
-    border-left: 0;
+    display: contents;
+  }
+
+  .panel > *,
+  .panel footer {
+    order: 2;
+    margin: 0 1rem 1rem;
+  }
+
+  .panel h1 {
+    order: -1;
+    margin: 0.75rem 1rem;
+    font-size: 1.3rem;
+  }
+
+  .panel h1 span {
+    display: inline;
+  }
+
+  .panel .tally {
+    order: 1;
+    padding-bottom: 0;
+    border: 0;
+  }
+
+  .panel .buttons {
+    order: 1;
   }
 }

@@ -2,7 +2,8 @@ import test_tabs { BrowserTab, TestColor, css, wait }
 import ./geometry/plane { Vector, vector }
 import ./lakes/voyage { Stop }
 import ./player {
-  answers, caption, carry_to, color_at, drag, eels_at, gaps, open_game, play, start, tally,
+  answers, caption, carry_to, color_at, drag, eels_at, gaps, open_game, pixel_of, play, start,
+  tally,
 }
 
 with test_tabs
@@ -100,4 +101,28 @@ test "a hint stays behind when the lake changes" {
   tab.click("Lakes")
   tab.click(css(".cards a", showing: "Mussel Bank"))
   expect caption(tab).starts_with("Get all four eels onto the shore.")
+}
+
+test "the page fits a small phone, and a finger can play it" {
+  set_time_limit(120s)
+  tab = open_game()
+  tab.resize(320, 568)
+  expect not tab.overflows_horizontally(css("html"))
+  square = answers(Stop.nursery.lake())[0]
+  for eel in [0, 2] {
+    (from, to) = (pixel_of(tab, start[eel]), pixel_of(tab, square[eel]))
+    tab.finger_down(css("#water"), from.x, from.y)
+    tab.finger_move(css("#water"), to.x, to.y)
+    tab.finger_up()
+  }
+
+  expect tally(tab) == "Found 1 of 1 square"
+
+  // This is a long caption, and it has the Next lake button beside it.
+  tab.press("left")
+  expect caption(tab).starts_with("You've already found")
+  expect tab.bounding_box(css(".caption p")).height <= tab.bounding_box(css(".caption")).height
+
+  tab.click("Draw a lake")
+  expect tab.bounding_box(css(".stage")).y >= 0.0
 }
