@@ -40,7 +40,7 @@ pub view Panel(on.atlas, on.help) {
 // On a phone, the seabed may have been scrolled out of sight.
 fn begin_drawing() {
   drawing.begin()
-  Window.scroll_into_view("water")
+  Window.scroll("html", 0, 0)
 }
 
 view DrawingNotes() {
