@@ -10,6 +10,7 @@ import ../play/tracks { Track, tracks_from }
 import ../rules/formation { Eel }
 import ../rules/logbook { Logbook, Verdict }
 import ../search/survey { survey }
+import ./chimes
 import ./saves
 import ./travel
 
@@ -118,7 +119,11 @@ pub fn cancel_gesture() {
   if @grip.take() is some(grip) { @school = grip.before }
 }
 
-pub fn toggle_pin(eel: Eel) { make_move(@school.toggling_pin(@coast, eel)) }
+pub fn toggle_pin(eel: Eel) {
+  was_pinned = @school.is_pinned(eel)
+  make_move(@school.toggling_pin(@coast, eel))
+  if @school.is_pinned(eel) and not was_pinned { chimes.ring_pin(eel) }
+}
 
 pub fn nudge(shift: Vector) { make_move(@school.nudged(@coast, shift)) }
 
@@ -153,4 +158,5 @@ fn judge() {
   if not is_new_find(outcome) { return }
   @school = School { formation: @school.formation, pose }
   saves.write(@place, @logbook)
+  chimes.ring_find(@logbook.is_complete())
 }

@@ -3,6 +3,7 @@ import browser
 import icons { Icon }
 import widgets/toasts
 import ../rules/formation { Formation }
+import ../state/chimes
 import ../state/drawing
 import ../state/game
 import ../state/travel
@@ -32,6 +33,15 @@ pub view Panel(on.atlas, on.help) {
     <footer>
       <button class="ghost" on.click={on.help()}>
         <Icon name={icons.life_buoy}/>"How to play"
+      </button>
+      <button
+        class="icon ghost end"
+        aria-label="Sound"
+        data-tip="Sound"
+        aria-pressed={not chimes.is_muted}
+        on.click={chimes.toggle_muting()}
+      >
+        <Icon name={if chimes.is_muted { icons.volume_x } else { icons.volume_2 }}/>
       </button>
     </footer>
   </aside>
