@@ -126,3 +126,8 @@ test "the page fits a small phone, and a finger can play it" {
   tab.click("Draw a lake")
   expect tab.bounding_box(css(".stage")).y >= 0.0
 }
+
+test "a random session doesn't break the page" {
+  set_time_limit(180s)
+  open_game().run_random_steps(40)
+}

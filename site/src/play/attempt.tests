@@ -1,4 +1,6 @@
+import math { tau }
 import random
+import ../geometry/plane { heading }
 import ../lakes/voyage { Stop }
 import ../rules/samples { canal, upright_square }
 import ../search/survey { survey }
@@ -29,4 +31,13 @@ test "a fit still counts if its snuggest neighbor is too small" {
   var logbook = Logbook(canal(height: 1400), [])
   pose = upright_square(0, side: 1600)
   expect attempt(edit logbook, pose) == (:uncharted(0), pose)
+}
+
+test "a fit that isn't on the chart is still counted once" {
+  // A round lake has a square at every angle, so the eels have no single place to settle.
+  round = List.filled_by(240, i => heading(tau * F64(i) / 240.0) * 4000.0)
+  var logbook = Logbook(Lake { ..canal(), shore: Coast(round).to_shore() }, [])
+  pose = Pose { x: 30, y: 0, step_x: 2000, step_y: 2000 }
+  expect attempt(edit logbook, pose).0 == :uncharted(0)
+  expect attempt(edit logbook, Pose { ..pose, step_x: -2000 }).0 == :repeat(0)
 }

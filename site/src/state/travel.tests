@@ -1,7 +1,11 @@
+import json
 import test_tabs { BrowserTab, css, wait }
+import ../geometry/plane { vector }
+import ../lakes/journal { Journal, Page }
 import ../lakes/voyage { Stop }
 import ../player { answers, caption, carry, eels_at, open_game, play, start, tally }
-import ../geometry/plane { vector }
+import ../rules/formation { Pose }
+import ../search/survey { survey }
 
 with test_tabs
 
@@ -61,4 +65,27 @@ test "a drag doesn't carry over to another lake" {
   tab.back()
   tab.pointer_up()
   expect eels_at(tab, start) == [0, 1, 2, 3]
+}
+
+fn save_finds(tab: BrowserTab, stop: Stop, finds: List<Pose>) {
+  var journal = Journal {}
+  journal.pages[stop.name] = Page { finds, is_complete: true }
+  tab.store(:local, "journal", json.encode(journal))
+}
+
+test "a saved find that doesn't fit isn't counted, drawn or called complete" {
+  tab = open_game()
+  save_finds(tab, :nursery, [Pose { x: 0, y: 0, step_x: 1500, step_y: 0 }])
+  tab.reload()
+  expect tally(tab) == "Found 0 of 1 square" and not tab.is_visible("Next lake")
+  tab.click("Lakes")
+  expect tab.texts(css(".cards small"))[0] == "Square · new" and tab.count(css(".cards .find")) == 0
+}
+
+test "after the last lake of the voyage comes a wild one" {
+  tab = open_game("/?lake=kraken")
+  save_finds(tab, :kraken, survey(Stop.kraken.lake()).entries.map(it => it.pose))
+  expect tally(tab) == "Found 7 of 7 squares"
+  tab.click("Next lake")
+  expect title(tab)[0] == "The open sea" and tally(tab).starts_with("Found 0 of ")
 }

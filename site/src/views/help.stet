@@ -33,8 +33,8 @@ pub view Help(on.close) {
           <li>"The middle of every eel's head is in the pale band along the shore."</li>
           <li>"Every side is longer than the lake's minimum. Sides may leave the lake."</li>
           <li>
-            "It's new: some corner is over {same_place / millimeters_per_centimeter} cm from all "
-            "the corners of each fit that you've found. Swapping eels changes nothing."
+            "It's new. The eels settle onto the snuggest fit nearby, and that has to differ from "
+            "each earlier find by over {same_place / millimeters_per_centimeter} cm at some corner."
           </li>
         </ul>
         <p>
