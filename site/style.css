@@ -223,6 +223,10 @@ body {
   color: var(--mist);
 }
 
+.pips[hidden] {
+  display: none;
+}
+
 .pips .formation {
   display: block;
   width: 1.8rem;

@@ -6,19 +6,22 @@ import ../rules/lake { Lake }
 import ../rules/logbook { Logbook, Verdict }
 import ../search/settle { settle }
 
-// Eels that are all within reach first wriggle to the snuggest fit nearby. So however a player
-// comes at a fit, the logbook is shown the same one. Returns the verdict, and the pose that was
-// judged.
-pub fn attempt(edit logbook: Logbook, pose: Pose) -> (Verdict, Pose) {
-  // The wriggling never turns a miss into a find, or a fit into a miss.
-  claim if not (old logbook).lake.fits(pose) { identical(logbook, old logbook) }
-  claim (result.0 is :no_fit) == not (old logbook).lake.fits(pose)
-  claim logbook.found_count() <= (old logbook).found_count() + 1
+// Judges the pose that the eels were left in. A fit that's like none in the logbook first wriggles
+// to the snuggest one nearby, so that a long, loose fit isn't counted at each step along it.
+pub fn attempt(edit logbook: Logbook, pose: Pose) -> Verdict {
+  spec before = old logbook
+  claim (result is :no_fit) == not before.lake.fits(pose)
+  claim if not before.lake.fits(pose) or before.has_found(pose) { identical(logbook, before) }
+  claim logbook.found_count() <= before.found_count() + 1
 
-  if not logbook.lake.fits(pose) { return (:no_fit, pose) }
+  // The wriggling can't take the eels away from a fit that's advertised.
+  claim if before.lake.fits(pose) and before.knows(pose) and not before.has_found(pose) {
+    logbook.found_count() == before.found_count() + 1 and logbook.has_found(pose)
+  }
+
+  if not logbook.lake.fits(pose) or logbook.knows(pose) { return logbook.record(pose) }
   snug = snuggest_near(logbook.lake, pose) else pose
-  judged = if logbook.lake.fits(snug) { snug } else { pose }
-  (logbook.record(judged), judged)
+  logbook.record(if logbook.lake.fits(snug) { snug } else { pose })
 }
 
 fn snuggest_near(lake: Lake, pose: Pose) -> Pose? {

@@ -20,8 +20,8 @@ test "every advertised fit of the voyage counts, from wherever within reach it's
 
       if not charted.lake.fits(pose) { continue }
       var logbook = copy charted
-      expect attempt(edit logbook, pose).0 == :charted(at)
-      expect attempt(edit logbook, entry.pose).0 == :repeat(at)
+      expect attempt(edit logbook, pose) == :charted(at)
+      expect attempt(edit logbook, entry.pose) == :repeat(at)
       tries += 1
     }
   }
@@ -30,7 +30,7 @@ test "every advertised fit of the voyage counts, from wherever within reach it's
 test "a fit still counts if its snuggest neighbor is too small" {
   var logbook = Logbook(canal(height: 1400), [])
   pose = upright_square(0, side: 1600)
-  expect attempt(edit logbook, pose) == (:uncharted(0), pose)
+  expect attempt(edit logbook, pose) == :uncharted(0) and logbook.entries[0].pose == pose
 }
 
 test "a fit that isn't on the chart is still counted once" {
@@ -38,6 +38,12 @@ test "a fit that isn't on the chart is still counted once" {
   round = List.filled_by(240, i => heading(tau * F64(i) / 240.0) * 4000.0)
   var logbook = Logbook(Lake { ..canal(), shore: Coast(round).to_shore() }, [])
   pose = Pose { x: 30, y: 0, step_x: 2000, step_y: 2000 }
-  expect attempt(edit logbook, pose).0 == :uncharted(0)
-  expect attempt(edit logbook, Pose { ..pose, step_x: -2000 }).0 == :repeat(0)
+  expect attempt(edit logbook, pose) == :uncharted(0)
+  expect attempt(edit logbook, Pose { ..pose, step_x: -2000 }) == :repeat(0)
+}
+
+test "a fit that's off the chart is entered at its snuggest" {
+  var logbook = Logbook(canal(), [])
+  expect attempt(edit logbook, upright_square(700, y: 90, side: 1920)) == :uncharted(0)
+  expect logbook.entries[0].pose == upright_square(700)
 }

@@ -46,14 +46,17 @@ pub fn Logbook.new(take lake: Lake, proposals: [Pose]) -> Logbook {
 }
 
 fn Logbook.chart(edit self, pose: Pose) {
-  if @entries.any(entry => are_alike(@lake.formation, entry.pose, pose)) { return }
-  if @lake.fits(pose) { @entries.push(Entry { pose, is_found: false }) }
+  if not @knows(pose) and @lake.fits(pose) { @entries.push(Entry { pose, is_found: false }) }
 }
 
 pub fn Logbook.found_count(self) -> Size { @entries.count(entry => entry.is_found) }
 
 pub fn Logbook.is_complete(self) -> Bool {
   not @entries.is_empty() and @entries.all(entry => entry.is_found)
+}
+
+pub fn Logbook.knows(self, pose: Pose) -> Bool {
+  @entries.any(entry => are_alike(@lake.formation, entry.pose, pose))
 }
 
 pub fn Logbook.has_found(self, pose: Pose) -> Bool {
@@ -125,5 +128,5 @@ pub proof fn every_entry_can_be_found(logbook: Logbook, at: Size) {
   require at < logbook.entries.size and not logbook.entries[at].is_found
 
   spec pose = logbook.entries[at].pose
-  claim logbook.lake.fits(pose) and not logbook.has_found(pose)
+  claim logbook.lake.fits(pose) and logbook.knows(pose) and not logbook.has_found(pose)
 }

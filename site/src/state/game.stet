@@ -2,7 +2,7 @@
 import ../geometry/coast { Coast }
 import ../geometry/plane { Vector }
 import ../lakes/place { Place }
-import ../play/attempt { attempt, is_new_find }
+import ../play/attempt { attempt }
 import ../play/grip { Grip, Touch }
 import ../play/hint { Hint, first_hint }
 import ../play/school { Pin, School }
@@ -151,12 +151,11 @@ fn make_move(moved: School?) {
 }
 
 fn judge() {
-  (outcome, pose) = attempt(edit @logbook, @school.pose)
-  @verdict = outcome
+  @verdict = attempt(edit @logbook, @school.pose)
 
   // After a repeat the eels stay put, or a player who's edging away would be pulled back.
-  if not is_new_find(outcome) { return }
-  @school = School { formation: @school.formation, pose }
+  :charted(at) | :uncharted(at) = @verdict else return
+  @school = School { formation: @school.formation, pose: @logbook.entries[at].pose }
   saves.write(@place, @logbook)
   chimes.ring_find(@logbook.is_complete())
 }

@@ -33,7 +33,7 @@ pub view Help(on.close) {
           <li>"The middle of every eel's head is in the pale band along the shore."</li>
           <li>"Every side is longer than the lake's minimum. Sides may leave the lake."</li>
           <li>
-            "It's new. The eels settle onto the snuggest fit nearby, and that has to differ from "
+            "It's new, whichever eel takes which corner. Once the eels have settled, it differs from "
             "each earlier find by over {same_place / millimeters_per_centimeter} cm at some corner."
           </li>
         </ul>

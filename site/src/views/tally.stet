@@ -4,6 +4,9 @@ import ../play/coach { counted }
 import ../state/game
 import ./parts { FormationIcon }
 
+// A round lake has dozens of fits, and their outlines would crowd out the rest of the panel.
+const most_pips = 18
+
 pub view Tally() {
   live found = game.logbook.found_count()
   live total = game.logbook.entries.size
@@ -24,7 +27,7 @@ pub view Tally() {
     } else {
       <p>"Found {@found} of {counted(@total, game.school.formation)}"</p>
     }
-    <div class="pips" aria-hidden="true">
+    <div class="pips" aria-hidden="true" hidden={@total > most_pips}>
       for i in 0..@total {
         <span class.found={i < @found}><FormationIcon formation={game.school.formation}/></span>
       }
