@@ -1,5 +1,5 @@
 // The fits that a lake is known to have, and which of them the player has found.
-import ./formation { Formation, Pose }
+import ./formation { Eel, Formation, Pose }
 import ./lake { Lake }
 import ./point { Point }
 
@@ -37,11 +37,22 @@ pub type Logbook { pub readonly lake: Lake, pub readonly entries: List<Entry> }
   }
 
 // A search can propose any poses. The logbook takes those that fit, once each.
-pub fn Logbook.new(take lake: Lake, proposals: [Pose]) -> Logbook {
+pub fn Logbook.new(lake: Lake, proposals: [Pose]) -> Logbook {
   claim result.lake == lake and result.found_count() == 0
+  claim every pose in proposals {
+    if lake.fits(pose) { result.knows(pose) }
+  }
 
   var logbook = Logbook { lake, entries: [] }
-  for pose in proposals { logbook.chart(pose) }
+  for i, pose in proposals {
+    invariant logbook.lake == lake and logbook.found_count() == 0
+    invariant every done in proposals[..i] {
+      if lake.fits(done) { logbook.knows(done) }
+    }
+
+    logbook.chart(pose)
+  }
+
   logbook
 }
 
@@ -121,6 +132,15 @@ proof fn order_is_ignored(known: [Point; 4], corners: [Point; 4], renamed: [Poin
   require every corner in renamed { corners.has(corner) }
   claim if is_covered_by(known, corners) { is_covered_by(known, renamed) }
   claim if is_covered_by(corners, known) { is_covered_by(renamed, known) }
+}
+
+// A pose with a corner that's over 60 cm from all of another's is never taken for the same fit.
+pub proof fn distant_fits_are_told_apart(formation: Formation, one: Pose, other: Pose, eel: Eel) {
+  spec corner = formation.corners(one)[eel]
+
+  require every far in formation.corners(other) { corner.distance_squared(far) > 600 * 600 }
+
+  claim not are_alike(formation, one, other) and not are_alike(formation, other, one)
 }
 
 // Every fit that's advertised can be found, since it's like no other that might be found first.
