@@ -78,13 +78,4 @@ pub proof fn formations_keep_their_shape(formation: Formation, pose: Pose, one: 
 
   prove corners[one] == pose.place(pegs(formation)[one])
   prove corners[other] == pose.place(pegs(formation)[other])
-  proof pegs_keep_their_distance(pose, pegs(formation)[one], pegs(formation)[other])
-}
-
-proof fn pegs_keep_their_distance(pose: Pose, one: Peg, other: Peg) {
-  spec along = one.along - other.along
-  spec across = one.across - other.across
-  spec scale = pose.step_x * pose.step_x + pose.step_y * pose.step_y
-  claim pose.place(one).distance_squared(pose.place(other))
-    == (along * along + across * across) * scale
 }

@@ -40,7 +40,6 @@ pub fn Lake.size_in_centimeters(self, pose: Pose) -> Int {
   size_squared = @formation.size_squared(pose)
   var size = 0
   while millimeters_per_centimeter * size * millimeters_per_centimeter * size < size_squared {
-    invariant size >= 0
     invariant size == 0 or 100 * (size - 1) * (size - 1) < size_squared
 
     size += 1

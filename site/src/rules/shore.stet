@@ -28,6 +28,7 @@ pub fn Shore.gap_in_centimeters(self, point: Point) -> Int {
 
   var low = 0, high = widest_gap
   while low < high {
+    // The shore is within `high` centimeters, and not within any fewer than `low`.
     invariant 0 <= low <= high <= widest_gap
     invariant high == widest_gap or @is_within(high * millimeters_per_centimeter, point)
     invariant low == 0 or not @is_within((low - 1) * millimeters_per_centimeter, point)

@@ -106,7 +106,6 @@ proof fn foot_is_near(x: Int, y: Int, u: Int, v: Int, distance: Int, foot: Spot)
   claim scaled_gap(x, y, u, v, foot) <= scaled_square(distance, foot)
 
   prove scaled_gap(x, y, u, v, foot) == across * across * foot.whole
-  mul_monotonic(across * across, distance * distance * foot.whole, foot.whole)
 }
 
 proof fn end_is_nearest(x: Int, y: Int, u: Int, v: Int, distance: Int, spot: Spot) {
@@ -118,7 +117,6 @@ proof fn end_is_nearest(x: Int, y: Int, u: Int, v: Int, distance: Int, spot: Spo
   behind = -(x * u + y * v)
   prove scaled_gap(x, y, u, v, spot)
     == norm(x, y) * (whole * whole) + 2 * behind * (part * whole) + norm(u * part, v * part)
-  mul_nonnegative(behind, part * whole)
   cancel(norm(x, y), distance * distance, whole * whole)
 }
 
