@@ -3,7 +3,7 @@ import test_tabs { BrowserTab, css, wait }
 import ../geometry/plane { vector }
 import ../lakes/journal { Journal, Page }
 import ../lakes/voyage { Stop }
-import ../player { answers, caption, carry, eels_at, open_game, play, start, tally }
+import ../player { answers, caption, carry, eels_at, open_game, play, point_at, start, tally }
 import ../rules/formation { Pose }
 import ../search/survey { survey }
 
@@ -63,6 +63,7 @@ test "a drag doesn't carry over to another lake" {
   tab.click("Next lake")
   carry(tab, vector(0.0, 0.0), vector(900.0, 0.0))
   tab.back()
+  point_at(tab, vector(1200.0, 0.0))
   tab.pointer_up()
   expect eels_at(tab, start) == [0, 1, 2, 3]
 }

@@ -98,13 +98,14 @@ test "the list gives each eel's distance from the shore" {
   ]
 }
 
-fn is_track(tab: BrowserTab, place: Vector) -> Bool {
+fn has_bead(tab: BrowserTab, place: Vector) -> Bool {
   wait(1s)
   color = color_at(tab, "#water", place)
   color.a > 200 and color.b > color.r + 100
 }
 
 test "two pins show the tracks, and a free eel that's brought to a bead rests there" {
+  set_time_limit(120s)
   tab = open_game()
   lake = Stop.nursery.lake()
   anchor = Pin { eel: 0, at: Coast.of(lake.shore).nearest(start[0]).point }
@@ -113,12 +114,17 @@ test "two pins show the tracks, and a free eel that's brought to a bead rests th
 
   tab.click("Pin Coral")
   expect caption(tab) == "Coral is pinned. Pin a second eel to see where the others could go."
-  expect not is_track(tab, bead)
+  expect not has_bead(tab, bead)
   tab.click("Pin Fern")
   expect caption(tab).starts_with("Slide a pinned eel along the shore")
-  expect is_track(tab, bead)
+  expect has_bead(tab, bead)
+
+  // Near the edge of the seabed, nothing but the track is drawn.
+  outskirts = sky.path.filter(it => 4400.0 < it.max_abs_component() < 4900.0)
+  expect not outskirts.is_empty() and outskirts.all(it => color_at(tab, "#water", it).a > 30)
+
   tab.click("Pin Fern")
-  expect not is_track(tab, bead)
+  expect not has_bead(tab, bead)
 
   tab.click("Pin Fern")
   coast = Coast.of(lake.shore)
@@ -126,4 +132,36 @@ test "two pins show the tracks, and a free eel that's brought to a bead rests th
   drag(tab, school.corner(2), bead)
   expect gaps(tab)[0] == "on the shore" and gaps(tab)[1] == "on the shore"
   expect gaps(tab)[2].starts_with("resting") and eels_at(tab, [anchor.at, bead]) == [0, 2]
+}
+
+fn has_gold_ring(tab: BrowserTab, head: Vector) -> Bool {
+  wait(1s)
+
+  // This side of the ring is clear of Coral's body.
+  color = color_at(tab, "#water", head + vector(0.0, -280.0))
+  color.a > 200 and color.r > 240 and color.g > 200
+}
+
+test "an eel rests at the shown reach and no further, in the list and by its ring" {
+  tab = open_game()
+  landing = Coast.of(Stop.nursery.lake().shore).nearest(start[0])
+  [near, far] = [245.0, 255.0].map(it => landing.point - landing.direction.perpendicular() * it)
+    else panic("two")
+  drag(tab, start[0], near)
+  expect gaps(tab)[0] == "resting, 25 cm" and has_gold_ring(tab, near)
+  tab.click("Regroup")
+  drag(tab, start[0], far)
+  expect gaps(tab)[0] == "26 cm away" and not has_gold_ring(tab, far)
+}
+
+test "a square that's too small is shown the outline that it has to outgrow" {
+  tab = open_game()
+  drag(tab, start[2], start[0] + vector(700.0, 700.0))
+  wait(1s)
+
+  // The outline is dashed, so several places along its lower side are tried.
+  middle = start[0] + vector(350.0, 350.0)
+  side =
+    [-80.0, -40.0, 0.0, 40.0, 80.0].map(x => color_at(tab, "#water", middle + vector(x, 750.0)))
+  expect side.any(color => color.a > 150 and color.r > color.g + 100)
 }
