@@ -47,3 +47,15 @@ pub fn Lake.size_in_centimeters(self, pose: Pose) -> Int {
 
   size
 }
+
+// The gap that's shown for an eel is within the reach just when the eel can rest.
+pub proof fn gaps_agree_with_the_verdict(lake: Lake, point: Point) {
+  spec gap = lake.shore.gap_in_centimeters(point)
+  claim (gap <= lake.reach) == lake.can_rest_at(point)
+
+  if gap <= lake.reach {
+    shore.further_is_within_too(lake.shore, point, gap * 10, lake.reach * 10)
+  } else {
+    shore.further_is_within_too(lake.shore, point, lake.reach * 10, (gap - 1) * 10)
+  }
+}

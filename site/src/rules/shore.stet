@@ -46,3 +46,16 @@ pub fn Shore.gap_in_centimeters(self, point: Point) -> Int {
 
 // No point is this many centimeters from the seabed.
 const widest_gap = 8000
+
+pub proof fn further_is_within_too(shore: Shore, point: Point, near: Distance, far: Distance) {
+  require near <= far
+  claim if shore.is_within(near, point) { shore.is_within(far, point) }
+
+  prove every i in 0..shore.points.size {
+    if is_near_stretch(point, near, shore.points[i], shore.after(i)) {
+      is_near_stretch(point, far, shore.points[i], shore.after(i))
+    }
+  } by {
+    stretch.further_is_near_too(point, near, far, shore.points[i], shore.after(i))
+  }
+}

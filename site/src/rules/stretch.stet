@@ -84,6 +84,19 @@ pub proof fn near_is_never_missed(
   }
 }
 
+pub proof fn further_is_near_too(
+  point: Point,
+  near: Distance,
+  far: Distance,
+  from: ShorePoint,
+  to: ShorePoint,
+) {
+  require near <= far and is_near_stretch(point, near, from, to)
+  claim is_near_stretch(point, far, from, to)
+
+  mul_monotonic(near * near, far * far, norm(to.x - from.x, to.y - from.y))
+}
+
 // The rest is algebra, for a point at (x, y) and a stretch from the origin to (u, v).
 
 spec fn norm(x: Int, y: Int) -> Int { x * x + y * y }
