@@ -10,13 +10,23 @@ import ../search/settle { settle }
 // to the snuggest one nearby, so that a long, loose fit isn't counted at each step along it.
 pub fn attempt(edit logbook: Logbook, pose: Pose) -> Verdict {
   spec before = old logbook
+  claim logbook.follows(before)
   claim (result is :no_fit) == not before.lake.fits(pose)
   claim if not before.lake.fits(pose) or before.has_found(pose) { identical(logbook, before) }
-  claim logbook.found_count() <= before.found_count() + 1
+
+  // What the player is told agrees with the count and the total.
+  claim if is_new_find(result) {
+    logbook.found_count() == before.found_count() + 1
+  } else {
+    identical(logbook, before)
+  }
+
+  claim logbook.entries.size == before.entries.size + if result is :uncharted(_) { 1 } else { 0 }
+  claim if result.entry() is some(at) { at < logbook.entries.size and logbook.entries[at].is_found }
 
   // The wriggling can't take the eels away from a fit that's advertised.
   claim if before.lake.fits(pose) and before.knows(pose) and not before.has_found(pose) {
-    logbook.found_count() == before.found_count() + 1 and logbook.has_found(pose)
+    result is :charted(_) and logbook.has_found(pose)
   }
 
   if not logbook.lake.fits(pose) or logbook.knows(pose) { return logbook.record(pose) }

@@ -26,6 +26,13 @@ pub type Verdict =
   | charted(Size)    // A new find, which the logbook was advertising.
   | uncharted(Size)  // A new find, which the logbook didn't know of.
 
+pub fn Verdict.entry(self) -> Size? {
+  match self {
+    :no_fit => none
+    :repeat(at) | :charted(at) | :uncharted(at) => at
+  }
+}
+
 pub type Logbook { pub readonly lake: Lake, pub readonly entries: List<Entry> }
   // Everything that's advertised or counted is a real fit.
   claim every entry in @entries { @lake.fits(entry.pose) }
@@ -39,6 +46,7 @@ pub type Logbook { pub readonly lake: Lake, pub readonly entries: List<Entry> }
 // A search can propose any poses. The logbook takes those that fit, once each.
 pub fn Logbook.new(lake: Lake, proposals: [Pose]) -> Logbook {
   claim result.lake == lake and result.found_count() == 0
+  claim every entry in result.entries { proposals.has(entry.pose) }
   claim every pose in proposals {
     if lake.fits(pose) { result.knows(pose) }
   }
@@ -46,6 +54,7 @@ pub fn Logbook.new(lake: Lake, proposals: [Pose]) -> Logbook {
   var logbook = Logbook { lake, entries: [] }
   for i, pose in proposals {
     invariant logbook.lake == lake and logbook.found_count() == 0
+    invariant every entry in logbook.entries { proposals.has(entry.pose) }
     invariant every done in proposals[..i] {
       if lake.fits(done) { logbook.knows(done) }
     }
@@ -63,6 +72,8 @@ fn Logbook.chart(edit self, pose: Pose) {
 pub fn Logbook.found_count(self) -> Size { @entries.count(entry => entry.is_found) }
 
 pub fn Logbook.is_complete(self) -> Bool {
+  claim result == (0 < @found_count() == @entries.size)
+
   not @entries.is_empty() and @entries.all(entry => entry.is_found)
 }
 
@@ -74,19 +85,40 @@ pub fn Logbook.has_found(self, pose: Pose) -> Bool {
   @entries.any(entry => entry.is_found and are_alike(@lake.formation, entry.pose, pose))
 }
 
+// Whether play could have led here from an earlier logbook. The lake is the same, no fit that was
+// advertised has gone, no find is lost, and the total has grown only by finds.
+pub spec fn Logbook.follows(self, earlier: Logbook) -> Bool {
+  @lake == earlier.lake
+    and @entries.size >= earlier.entries.size
+    and (every i in 0..earlier.entries.size {
+      @entries[i].pose == earlier.entries[i].pose
+        and (@entries[i].is_found or not earlier.entries[i].is_found)
+    })
+    and every i in earlier.entries.size..@entries.size { @entries[i].is_found }
+}
+
 // Judges a pose, and counts it if it's a fit that hasn't been found before.
 pub fn Logbook.record(edit self, pose: Pose) -> Verdict {
   spec is_new = (old @lake).fits(pose) and not (old self).has_found(pose)
-  claim @lake == old @lake
+  claim @follows(old self)
   claim (result is :no_fit) == not @lake.fits(pose)
   claim (result is :charted(_) | :uncharted(_)) == is_new
   claim if is_new { @found_count() == old @found_count() + 1 } else { identical(self, old self) }
   claim if @lake.fits(pose) { @has_found(pose) }
 
-  // No fit that was advertised goes away, and no find is lost.
-  claim @entries.size >= old @entries.size
-  claim every i, entry in old @entries {
-    @entries[i].pose == entry.pose and (@entries[i].is_found or not entry.is_found)
+  // The total goes up just for a fit that's like none in the logbook, which is entered as it is.
+  claim (result is :uncharted(_)) == (is_new and not (old self).knows(pose))
+  claim if result is :uncharted(at) {
+    at == old @entries.size and @entries == old @entries + [Entry { pose, is_found: true }]
+  } else {
+    @entries.size == old @entries.size
+  }
+
+  // The verdict names a find that's the same fit.
+  claim if result.entry() is some(at) {
+    at < @entries.size
+      and @entries[at].is_found
+      and are_alike(@lake.formation, @entries[at].pose, pose)
   }
 
   if not @lake.fits(pose) { return :no_fit }
@@ -141,6 +173,15 @@ pub proof fn distant_fits_are_told_apart(formation: Formation, one: Pose, other:
   require every far in formation.corners(other) { corner.distance_squared(far) > 600 * 600 }
 
   claim not are_alike(formation, one, other) and not are_alike(formation, other, one)
+}
+
+// Two poses are the same fit if each eel has moved 60 cm or less.
+pub proof fn close_fits_are_one(formation: Formation, one: Pose, other: Pose) {
+  require every eel in 0..4 {
+    formation.corners(one)[eel].distance_squared(formation.corners(other)[eel]) <= 600 * 600
+  }
+
+  claim are_alike(formation, one, other)
 }
 
 // Every fit that's advertised can be found, since it's like no other that might be found first.
