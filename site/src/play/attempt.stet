@@ -4,6 +4,7 @@ import ../geometry/placement { Placement }
 import ../rules/formation { Pose }
 import ../rules/lake { Lake }
 import ../rules/logbook { Logbook, Verdict }
+import ../rules/nearby { is_close, is_nearby }
 import ../search/settle { settle }
 
 // Judges the pose that the eels were left in. A fit that's like none in the logbook first wriggles
@@ -29,9 +30,45 @@ pub fn attempt(edit logbook: Logbook, pose: Pose) -> Verdict {
     result is :charted(_) and logbook.has_found(pose)
   }
 
-  if not logbook.lake.fits(pose) or logbook.knows(pose) { return logbook.record(pose) }
-  snug = snuggest_near(logbook.lake, pose) else pose
-  logbook.record(if logbook.lake.fits(snug) { snug } else { pose })
+  // Any other fit counts too, and raises the total, unless it settles onto one that's known.
+  claim (result is :uncharted(_))
+    == (before.lake.fits(pose)
+      and not before.knows(pose)
+      and not before.knows(settled(before.lake, pose)))
+
+  // A fit is never taken for one that's far away, so one that's far from them all is credited.
+  claim if result.entry() is some(at) {
+    is_close(before.lake.formation, logbook.entries[at].pose, pose)
+  }
+
+  claim if before.lake.fits(pose)
+      and every entry in before.entries { not is_close(before.lake.formation, entry.pose, pose) } {
+    result is :uncharted(_)
+  }
+
+  judged = judged_as(logbook, pose)
+  verdict = logbook.record(judged)
+  if verdict.entry() is some(at) {
+    proof nearby.settling_stays_close(logbook.lake, pose, judged, logbook.entries[at].pose)
+  }
+
+  verdict
+}
+
+fn judged_as(logbook: Logbook, pose: Pose) -> Pose {
+  if logbook.lake.fits(pose) and not logbook.knows(pose) {
+    settled(logbook.lake, pose)
+  } else {
+    pose
+  }
+}
+
+// Where the eels come to rest. The search isn't trusted, and they stay put if it leads too far.
+fn settled(lake: Lake, pose: Pose) -> Pose {
+  claim result == pose or is_nearby(lake, pose, result)
+
+  snug = snuggest_near(lake, pose) else return pose
+  if is_nearby(lake, pose, snug) { snug } else { pose }
 }
 
 fn snuggest_near(lake: Lake, pose: Pose) -> Pose? {

@@ -47,3 +47,27 @@ test "a fit that's off the chart is entered at its snuggest" {
   expect attempt(edit logbook, upright_square(700, y: 90, side: 1920)) == :uncharted(0)
   expect logbook.entries[0].pose == upright_square(700)
 }
+
+fn all_found(stop: Stop) -> Logbook {
+  var logbook = survey(stop.lake())
+  for entry in copy logbook.entries { _ = logbook.record(entry.pose) }
+  logbook
+}
+
+test "a kite isn't taken for one that's over two meters away" {
+  var logbook = all_found(:manta)
+  pose = Pose { x: -1108, y: -273, step_x: 917, step_y: 876 }
+  expect attempt(edit logbook, pose) == :uncharted(6) and logbook.entries[6].pose == pose
+}
+
+test "a long, loose fit counts once, though the eels settle over a meter along it" {
+  var logbook = survey(Stop.sink.lake())
+  pose = Pose { x: -462, y: -516, step_x: -2141, step_y: 1091 }
+  expect not logbook.knows(pose) and attempt(edit logbook, pose) == :charted(1)
+  expect attempt(edit logbook, pose) == :repeat(1)
+}
+
+test "a kite isn't taken for one a meter away, if the way there leaves the shore" {
+  var logbook = all_found(:manta)
+  expect attempt(edit logbook, Pose { x: -646, y: 477, step_x: 1433, step_y: 841 }) == :uncharted(6)
+}
