@@ -41,6 +41,13 @@ test "the same square with other eels on its corners isn't counted again" {
   }
 }
 
+test "as a find settles, each eel keeps the corner that it was brought to" {
+  tab = open_game()
+  [a, b, c, d] = answers(Stop.nursery.lake())[0] else panic("a square has four corners")
+  play(tab, [c, d, a, b])
+  expect tally(tab) == "Found 1 of 1 square" and eels_at(tab, [c, d, a, b]) == [0, 1, 2, 3]
+}
+
 test "a square is drawn in gold once it's found, and not before" {
   tab = open_game()
   square = answers(Stop.nursery.lake())[0]

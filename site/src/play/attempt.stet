@@ -3,7 +3,8 @@ import ../geometry/coast { Coast }
 import ../geometry/placement { Placement }
 import ../rules/formation { Pose }
 import ../rules/lake { Lake }
-import ../rules/logbook { Logbook, Verdict }
+import ../rules/logbook { Logbook, Verdict, renaming_is_no_new_find }
+import ../rules/naming { is_renaming, usual_naming }
 import ../rules/nearby { is_close, is_nearby }
 import ../search/settle { settle }
 
@@ -46,6 +47,9 @@ pub fn attempt(edit logbook: Logbook, pose: Pose) -> Verdict {
     result is :uncharted(_)
   }
 
+  // A pose that has been tried is spent. `spent_for_good` shows that it stays so.
+  claim is_spent(logbook, pose) and is_new_find(result) == not is_spent(before, pose)
+
   judged = judged_as(logbook, pose)
   verdict = logbook.record(judged)
   if verdict.entry() is some(at) {
@@ -63,12 +67,14 @@ fn judged_as(logbook: Logbook, pose: Pose) -> Pose {
   }
 }
 
-// Where the eels come to rest. The search isn't trusted, and they stay put if it leads too far.
+// Where the eels come to rest. The search isn't trusted, and they stay put if it leads too far. It
+// starts from the usual naming, since rounding could lead another naming somewhere else.
 fn settled(lake: Lake, pose: Pose) -> Pose {
-  claim result == pose or is_nearby(lake, pose, result)
+  claim result == pose or is_nearby(lake, usual_naming(lake.formation, pose), result)
 
-  snug = snuggest_near(lake, pose) else return pose
-  if is_nearby(lake, pose, snug) { snug } else { pose }
+  start = usual_naming(lake.formation, pose)
+  snug = snuggest_near(lake, start) else return pose
+  if is_nearby(lake, start, snug) { snug } else { pose }
 }
 
 fn snuggest_near(lake: Lake, pose: Pose) -> Pose? {
@@ -76,3 +82,42 @@ fn snuggest_near(lake: Lake, pose: Pose) -> Pose? {
 }
 
 pub fn is_new_find(verdict: Verdict) -> Bool { verdict is :charted(_) | :uncharted(_) }
+
+// Letting go on this pose would count nothing.
+spec fn is_spent(logbook: Logbook, pose: Pose) -> Bool {
+  not logbook.lake.fits(pose) or logbook.has_found(judged_as(logbook, pose))
+}
+
+// Once the eels have been let go on a pose, neither it nor any renaming of it counts again, however
+// far it settled, and whatever has been found since.
+pub proof fn spent_for_good(earlier: Logbook, later: Logbook, pose: Pose, renamed: Pose) {
+  require is_spent(earlier, pose) and later.follows(earlier)
+  require is_renaming(earlier.lake.formation, pose, renamed)
+  claim is_spent(later, renamed)
+
+  naming.renamings_fit_alike(later.lake, pose, renamed)
+  naming.renamings_have_one_usual_naming(later.lake.formation, pose, renamed)
+  renaming_is_no_new_find(later, pose, renamed)
+}
+
+// The same rule, as a player would meet it. Only its proof calls for this function.
+pub fn counts_at_most_once(
+  take logbook: Logbook,
+  pose: Pose,
+  between: [Pose],
+  renamed: Pose,
+) -> Bool {
+  proved require is_renaming(logbook.lake.formation, pose, renamed)
+  claim result
+
+  _ = attempt(edit logbook, pose)
+  spec earlier = logbook
+  for other in between {
+    invariant logbook.follows(earlier)
+
+    _ = attempt(edit logbook, other)
+  }
+
+  proof spent_for_good(earlier, logbook, pose, renamed)
+  not is_new_find(attempt(edit logbook, renamed))
+}

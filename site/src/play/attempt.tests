@@ -2,6 +2,7 @@ import math { tau }
 import random
 import ../geometry/plane { heading }
 import ../lakes/voyage { Stop }
+import ../rules/naming { namings }
 import ../rules/samples { canal, upright_square }
 import ../search/survey { survey }
 
@@ -64,7 +65,7 @@ test "a long, loose fit counts once, though the eels settle over a meter along i
   var logbook = survey(Stop.sink.lake())
   pose = Pose { x: -462, y: -516, step_x: -2141, step_y: 1091 }
   expect not logbook.knows(pose) and attempt(edit logbook, pose) == :charted(1)
-  expect attempt(edit logbook, pose) == :repeat(1)
+  for renamed in namings(:square, pose) { expect attempt(edit logbook, renamed) == :repeat(1) }
 }
 
 test "a kite isn't taken for one a meter away, if the way there leaves the shore" {

@@ -1,6 +1,7 @@
 // The fits that a lake is known to have, and which of them the player has found.
 import ./formation { Eel, Formation, Pose }
 import ./lake { Lake }
+import ./naming { is_renaming }
 import ./point { Point }
 
 // An eel can rest anywhere in a band, so each fit has countless close neighbors. Corners that are
@@ -136,20 +137,15 @@ pub fn Logbook.record(edit self, pose: Pose) -> Verdict {
   :uncharted(@entries.size - 1)
 }
 
-// Two poses have the same four corners, in any order.
-spec fn is_renaming(formation: Formation, one: Pose, other: Pose) -> Bool {
-  (every corner in formation.corners(one) { formation.corners(other).has(corner) })
-    and every corner in formation.corners(other) { formation.corners(one).has(corner) }
-}
-
 // Once a fit is found, so is every renaming of it. `record` therefore counts none of them again.
 pub proof fn renaming_is_no_new_find(logbook: Logbook, pose: Pose, renamed: Pose) {
-  require is_renaming(logbook.lake.formation, pose, renamed) and logbook.has_found(pose)
-  claim logbook.has_found(renamed)
+  require is_renaming(logbook.lake.formation, pose, renamed)
+  claim logbook.has_found(renamed) == logbook.has_found(pose)
+  claim logbook.knows(renamed) == logbook.knows(pose)
 
   formation = logbook.lake.formation
   prove every entry in logbook.entries {
-    if are_alike(formation, entry.pose, pose) { are_alike(formation, entry.pose, renamed) }
+    are_alike(formation, entry.pose, pose) == are_alike(formation, entry.pose, renamed)
   } by {
     order_is_ignored(
       formation.corners(entry.pose),
@@ -162,8 +158,8 @@ pub proof fn renaming_is_no_new_find(logbook: Logbook, pose: Pose, renamed: Pose
 proof fn order_is_ignored(known: [Point; 4], corners: [Point; 4], renamed: [Point; 4]) {
   require every corner in corners { renamed.has(corner) }
   require every corner in renamed { corners.has(corner) }
-  claim if is_covered_by(known, corners) { is_covered_by(known, renamed) }
-  claim if is_covered_by(corners, known) { is_covered_by(renamed, known) }
+  claim is_covered_by(known, corners) == is_covered_by(known, renamed)
+  claim is_covered_by(corners, known) == is_covered_by(renamed, known)
 }
 
 // A pose with a corner that's over 60 cm from all of another's is never taken for the same fit.

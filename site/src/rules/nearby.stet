@@ -3,6 +3,7 @@
 import ./formation { Formation, Pose }
 import ./lake { Lake }
 import ./logbook { are_alike }
+import ./naming { usual_naming }
 import ./point { Point }
 
 // No eel swims more than this many millimeters.
@@ -57,6 +58,27 @@ spec fn is_near_each(corners: [Point; 4], others: [Point; 4]) -> Bool {
 
 // A known fit that the eels settle onto is close to where they were let go.
 pub proof fn settling_stays_close(lake: Lake, pose: Pose, snug: Pose, known: Pose) {
+  spec start = usual_naming(lake.formation, pose)
+  require snug == pose or is_nearby(lake, start, snug)
+  require are_alike(lake.formation, known, snug)
+  claim is_close(lake.formation, known, pose)
+
+  if snug == pose {
+    swim_stays_close(lake, pose, snug, known)
+  } else {
+    swim_stays_close(lake, start, snug, known)
+    order_is_ignored(lake.formation.corners(known), lake.formation.corners(start), lake.formation.corners(pose))
+  }
+}
+
+proof fn order_is_ignored(known: [Point; 4], corners: [Point; 4], renamed: [Point; 4]) {
+  require every corner in corners { renamed.has(corner) }
+  require every corner in renamed { corners.has(corner) }
+  require is_near_each(known, corners) and is_near_each(corners, known)
+  claim is_near_each(known, renamed) and is_near_each(renamed, known)
+}
+
+proof fn swim_stays_close(lake: Lake, pose: Pose, snug: Pose, known: Pose) {
   require snug == pose or is_nearby(lake, pose, snug)
   require are_alike(lake.formation, known, snug)
   claim is_close(lake.formation, known, pose)

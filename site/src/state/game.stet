@@ -9,6 +9,7 @@ import ../play/school { Pin, School }
 import ../play/tracks { Track, tracks_from }
 import ../rules/formation { Eel }
 import ../rules/logbook { Logbook, Verdict }
+import ../rules/naming { naming_like }
 import ../search/survey { survey }
 import ./chimes
 import ./saves
@@ -155,7 +156,8 @@ fn judge() {
 
   // After a repeat the eels stay put, or a player who's edging away would be pulled back.
   :charted(at) | :uncharted(at) = @verdict else return
-  @school = School { formation: @school.formation, pose: @logbook.entries[at].pose }
+  pose = naming_like(@school.formation, @logbook.entries[at].pose, @school.pose)
+  @school = School { formation: @school.formation, pose }
   saves.write(@place, @logbook)
   chimes.ring_find(@logbook.is_complete())
 }
