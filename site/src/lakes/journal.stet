@@ -2,6 +2,7 @@
 import json { Json }
 import ../rules/formation { Pose }
 import ../rules/logbook { Logbook }
+import ../rules/restoring { has_all, have_same_finds, is_restored }
 import ./place { Place }
 
 pub data Page { finds: List<Pose> = [], is_complete: Bool = false }
@@ -23,18 +24,63 @@ pub fn Journal.own_places(self) -> List<Place> {
 
 // Saved finds aren't trusted. The logbook judges each one again, as it would a new one.
 pub fn Journal.restore(self, place: Place, edit logbook: Logbook) {
-  for pose in @page(place).finds { _ = logbook.record(pose) }
+  spec saved = @page(place).finds
+  claim is_restored(logbook, old logbook, saved)
+  claim if has_all(old logbook, saved) { identical(logbook, old logbook) }
+
+  spec before = logbook
+  for i, pose in @page(place).finds {
+    invariant is_restored(logbook, before, saved[..i])
+    invariant if has_all(before, saved) { identical(logbook, before) }
+
+    _ = logbook.record(pose)
+  }
+}
+
+pub fn Journal.restored(self, place: Place, take logbook: Logbook) -> Logbook {
+  claim is_restored(result, old logbook, @page(place).finds)
+  claim if has_all(old logbook, @page(place).finds) { identical(result, old logbook) }
+
+  @restore(place, edit logbook)
+  logbook
 }
 
 // Any finds that another tab has saved are kept too.
 pub fn Journal.write(edit self, place: Place, logbook: Logbook) {
-  var merged = copy logbook
-  @restore(place, edit merged)
-  finds = merged.entries.filter(entry => entry.is_found).map(entry => entry.pose)
-  @pages[place.code()] = Page { finds, is_complete: merged.is_complete() }
+  claim @page(place).finds == (old self).restored(place, logbook).finds()
+  claim every code: Text {
+    code == place.code() or @pages.get(code) == (old @pages).get(code)
+  }
+
+  merged = @restored(place, logbook)
+  @pages[place.code()] = Page { finds: merged.finds(), is_complete: merged.is_complete() }
 }
 
 pub fn Journal.tear_out(edit self, place: Place) {
-  code = place.code()
-  @pages.retain((other, _) => other != code)
+  claim @page(place).finds.is_empty()
+  claim every code: Text {
+    code == place.code() or @pages.get(code) == (old @pages).get(code)
+  }
+
+  torn = place.code()
+  @pages.retain((code, _) => code != torn)
+}
+
+// Saves a logbook, passes the journal through its JSON, and restores it onto the chart that play
+// began with. That gives back the same finds, along with any that another tab had saved. Only its
+// proof calls for this function.
+pub fn reloaded(journal: Journal, place: Place, chart: Logbook, played: Logbook) -> Logbook? {
+  proved require chart.found_count() == 0 and played.follows(chart)
+  spec merged = journal.restored(place, played)
+  claim result is some(logbook) and have_same_finds(logbook, merged)
+  claim if has_all(played, journal.page(place).finds) {
+    result is some(logbook) and have_same_finds(logbook, played)
+  }
+
+  var written = copy journal
+  written.write(place, played)
+  read_back = try json.try_decode<Journal>(json.encode(written))
+  restored = read_back.restored(place, chart)
+  proof restoring.finds_come_back(chart, merged, restored)
+  restored
 }

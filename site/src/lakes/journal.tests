@@ -30,3 +30,13 @@ test "two tabs' finds are both kept" {
     == Page { finds: [upright_square(-2000), upright_square(2000)], is_complete: true }
   expect journal.page(Place.stop(:mussels)) == Page {}
 }
+
+test "finds come back as they were, whether or not they were advertised" {
+  var logbook = chart()
+  for x in [500, 2100, -500] { _ = logbook.record(upright_square(x)) }
+  var journal = Journal {}
+  journal.write(here, logbook)
+  expect journal.restored(here, chart()).entries.map(it => (it.pose.x, it.is_found))
+    == [(-2000, false), (2000, true), (500, true), (-500, true)]
+  expect not journal.page(here).is_complete
+}

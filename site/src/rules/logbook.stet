@@ -72,6 +72,10 @@ fn Logbook.chart(edit self, pose: Pose) {
 
 pub fn Logbook.found_count(self) -> Size { @entries.count(entry => entry.is_found) }
 
+pub fn Logbook.finds(self) -> List<Pose> {
+  @entries.filter(entry => entry.is_found).map(entry => entry.pose)
+}
+
 pub fn Logbook.is_complete(self) -> Bool {
   claim result == (0 < @found_count() == @entries.size)
 

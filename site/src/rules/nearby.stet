@@ -59,15 +59,21 @@ spec fn is_near_each(corners: [Point; 4], others: [Point; 4]) -> Bool {
 // A known fit that the eels settle onto is close to where they were let go.
 pub proof fn settling_stays_close(lake: Lake, pose: Pose, snug: Pose, known: Pose) {
   spec start = usual_naming(lake.formation, pose)
+
   require snug == pose or is_nearby(lake, start, snug)
   require are_alike(lake.formation, known, snug)
+
   claim is_close(lake.formation, known, pose)
 
   if snug == pose {
     swim_stays_close(lake, pose, snug, known)
   } else {
     swim_stays_close(lake, start, snug, known)
-    order_is_ignored(lake.formation.corners(known), lake.formation.corners(start), lake.formation.corners(pose))
+    order_is_ignored(
+      lake.formation.corners(known),
+      lake.formation.corners(start),
+      lake.formation.corners(pose),
+    )
   }
 }
 

@@ -1,5 +1,6 @@
 import json
 import test_tabs { BrowserTab, css, wait }
+import ../geometry/placement { Placement }
 import ../geometry/plane { vector }
 import ../lakes/journal { Journal, Page }
 import ../lakes/voyage { Stop }
@@ -89,4 +90,18 @@ test "after the last lake of the voyage comes a wild one" {
   expect tally(tab) == "Found 7 of 7 squares"
   tab.click("Next lake")
   expect title(tab)[0] == "The open sea" and tally(tab).starts_with("Found 0 of ")
+}
+
+test "a kite that isn't on the chart raises the total, and is still there after a reload" {
+  set_time_limit(120s)
+  tab = open_game("/?lake=manta")
+  save_finds(tab, :manta, survey(Stop.manta.lake()).entries.map(it => it.pose))
+  expect tally(tab) == "Found 6 of 6 kites"
+  kite = Placement.of(Pose { x: -1108, y: -273, step_x: 917, step_y: 876 }).corners(:kite)
+  play(tab, kite, formation: :kite)
+  expect caption(tab) == "You found a kite that wasn't on the chart! That completes the lake."
+  tab.reload()
+  expect tally(tab) == "Found 7 of 7 kites"
+  play(tab, kite, formation: :kite)
+  expect caption(tab).starts_with("You've already found") and tally(tab) == "Found 7 of 7 kites"
 }
