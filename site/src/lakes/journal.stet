@@ -2,7 +2,7 @@
 import json { Json }
 import ../rules/formation { Pose }
 import ../rules/logbook { Logbook }
-import ../rules/restoring { has_all, have_same_finds, is_restored }
+import ../rules/restoring { has_all, is_restored }
 import ./place { Place }
 
 pub data Page { finds: List<Pose> = [], is_complete: Bool = false }
@@ -64,23 +64,4 @@ pub fn Journal.tear_out(edit self, place: Place) {
 
   torn = place.code()
   @pages.retain((code, _) => code != torn)
-}
-
-// Saves a logbook, passes the journal through its JSON, and restores it onto the chart that play
-// began with. That gives back the same finds, along with any that another tab had saved. Only its
-// proof calls for this function.
-pub fn reloaded(journal: Journal, place: Place, chart: Logbook, played: Logbook) -> Logbook? {
-  proved require chart.found_count() == 0 and played.follows(chart)
-  spec merged = journal.restored(place, played)
-  claim result is some(logbook) and have_same_finds(logbook, merged)
-  claim if has_all(played, journal.page(place).finds) {
-    result is some(logbook) and have_same_finds(logbook, played)
-  }
-
-  var written = copy journal
-  written.write(place, played)
-  read_back = try json.try_decode<Journal>(json.encode(written))
-  restored = read_back.restored(place, chart)
-  proof restoring.finds_come_back(chart, merged, restored)
-  restored
 }

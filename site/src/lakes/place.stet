@@ -1,6 +1,7 @@
 // Which lake is meant, and the short code that names it in a link.
 import ../rules/formation { Formation }
 import ../rules/lake { Lake }
+import ../rules/logbook { Logbook }
 import ../rules/shore { Shore }
 import ../search/survey { survey }
 import ./generator { generate_shore }
@@ -24,6 +25,13 @@ pub fn Place.lake(self) -> Lake {
     :wild(seed, formation) => open_sea_lake(generate_shore(seed, 2 + seed % 4), formation)
     :drawn(sketch, formation) => open_sea_lake(sketch.shore(), formation)
   }
+}
+
+// The fits that the page advertises here, before any has been found.
+pub fn Place.chart(self) -> Logbook {
+  claim result.lake == @lake() and result.found_count() == 0
+
+  survey(@lake())
 }
 
 fn open_sea_lake(take shore: Shore, formation: Formation) -> Lake {
@@ -66,7 +74,7 @@ pub fn good_wild_place(first_seed: u32, formation: Formation) -> Place {
   var seed = first_seed
   loop {
     place = Place.wild(seed, formation)
-    if 1 <= survey(place.lake()).entries.size <= most_wild_fits { return place }
+    if 1 <= place.chart().entries.size <= most_wild_fits { return place }
     seed = seed +% 1
   }
 }

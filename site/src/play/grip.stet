@@ -24,6 +24,7 @@ pub type Grip {
   second: Finger? = none,
   has_moved: Bool = false,
 }
+  claim @start.formation == @before.formation
 
 pub fn eel_under(school: School, touch: Touch) -> Eel? {
   eel = try [0, 1, 2, 3].min_by(it => distance(school.corner(it), touch.at))
@@ -48,6 +49,9 @@ pub fn Grip.tapped_eel(self) -> Eel? {
 
 // A second finger makes it a pinch, from wherever the first has got to. A third is ignored.
 pub fn Grip.add(edit self, school: School, touch: Touch) {
+  proved require school.formation == @before.formation
+  claim identical(@before, old @before)
+
   if @second is not none { return }
   @start = school
   @eel = none
@@ -58,6 +62,9 @@ pub fn Grip.add(edit self, school: School, touch: Touch) {
 
 // Returns where the eels go, or none if they stay as they are.
 pub fn Grip.move(edit self, coast: Coast, touch: Touch) -> School? {
+  claim identical(@before, old @before)
+  claim if result is some(moved) { moved.formation == @before.formation }
+
   if @first.id == touch.id {
     @first.at = touch.at
   } else if edit @second is some(second) and second.id == touch.id {

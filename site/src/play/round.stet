@@ -1,0 +1,174 @@
+// One lake in play, with the eels on it. The page keeps a Round in a var, and only this file can
+// change one, so its claims hold after every handler.
+import json
+import ../geometry/coast { Coast }
+import ../geometry/plane { Vector }
+import ../lakes/journal { Journal }
+import ../lakes/place { Place }
+import ../rules/formation { Eel }
+import ../rules/logbook { Logbook, Verdict }
+import ../rules/naming { naming_like }
+import ../rules/restoring { has_all, have_same_finds }
+import ./attempt { attempt, is_new_find }
+import ./grip { Grip, Touch }
+import ./hint { Hint, first_hint }
+import ./school { School }
+
+pub type Round {
+  pub readonly place: Place,
+  pub readonly logbook: Logbook,
+  pub readonly school: School,
+  // The verdict on where the eels were last left. It lasts until they move again.
+  pub readonly verdict: Verdict = :no_fit,
+  pub readonly grip: Grip? = none,
+  latest_hint: Hint? = none,
+}
+  // The logbook is this place's, and has just what its survey and the player have found.
+  claim @logbook.lake == @place.lake() and @logbook.follows(@place.chart())
+  // The eels hold the formation that's judged, and so would any that a gesture put in their place.
+  claim @school.formation == @logbook.lake.formation
+  claim if @grip is some(grip) { grip.before.formation == @school.formation }
+  // The page only calls the eels a fit, new or old, while they're on one.
+  claim if @verdict.entry() is some(at) {
+    @logbook.lake.fits(@school.pose)
+      and at < @logbook.entries.size
+      and @logbook.entries[at].is_found
+  }
+  claim if @verdict != :no_fit and @grip is some(grip) { grip.before.pose == @school.pose }
+  claim if @latest_hint is some(hint) { @logbook.lake.fits(hint.pose) }
+
+pub fn Round.new(place: Place, journal: Journal) -> Round {
+  claim result.place == place and result.logbook == journal.restored(place, place.chart())
+
+  logbook = journal.restored(place, place.chart())
+  Round { place, school: School(logbook.lake.formation), logbook }
+}
+
+// Takes up a journal that another tab has changed.
+pub fn Round.reread(edit self, journal: Journal) {
+  claim @place == old @place and @logbook == journal.restored(@place, @place.chart())
+
+  @logbook = journal.restored(@place, @place.chart())
+  @verdict = :no_fit
+}
+
+// A hint goes out once its fit has been found.
+pub fn Round.hint(self) -> Hint? {
+  claim if result is some(hint) {
+    @logbook.lake.fits(hint.pose) and not @logbook.has_found(hint.pose)
+  }
+
+  if @latest_hint is some(hint) and not @logbook.has_found(hint.pose) { hint } else { none }
+}
+
+pub fn Round.can_hint(self) -> Bool {
+  @hint()?.shows_both != true and @logbook.found_count() < @logbook.entries.size
+}
+
+pub fn Round.ask_for_hint(edit self) {
+  claim @place == old @place and @logbook == old @logbook
+
+  if @grip is not none or not @can_hint() { return }
+  @verdict = :no_fit
+  if @hint() is some(hint) {
+    // Pins could keep the two eels from reaching their lanterns.
+    @school.pins = :loose
+    @latest_hint = Hint { ..hint, shows_both: true }
+  } else {
+    @latest_hint = first_hint(@logbook, @school.pose)
+  }
+}
+
+pub fn Round.press(edit self, touch: Touch) {
+  claim @place == old @place and @logbook == old @logbook
+
+  if edit @grip is some(grip) and not grip.has(touch.id) {
+    grip.add(@school, touch)
+  } else {
+    @grip = Grip(@school, touch)
+  }
+}
+
+pub fn Round.move(edit self, coast: Coast, touch: Touch) {
+  claim @place == old @place and @logbook == old @logbook
+
+  if edit @grip is some(grip) and grip.move(coast, touch) is some(moved) {
+    @school = moved
+    @verdict = :no_fit
+  }
+}
+
+pub fn Round.cancel_gesture(edit self) {
+  claim @place == old @place and @logbook == old @logbook
+
+  if @grip.take() is some(grip) { @school = grip.before }
+}
+
+// Ends this pointer's gesture, if it has one, and returns the move that it amounts to.
+pub fn Round.lift(edit self, id: Int) -> Move? {
+  claim @place == old @place and @logbook == old @logbook
+
+  held = @grip else return none
+  if not held.has(id) { return none }
+  @grip = none
+  if held.tapped_eel() is some(eel) { return Move.toggle_pin(eel) }
+  if @school.pose != held.before.pose { Move.let_go } else { none }
+}
+
+pub type Move = let_go | toggle_pin(Eel) | nudge(shift: Vector) | twist(by: Vector) | regroup
+
+// Makes a move, and judges where it leaves the eels. Returns true if that's a new find.
+pub fn Round.play(edit self, coast: Coast, move: Move) -> Bool {
+  claim @place == old @place and @logbook.follows(old @logbook)
+  claim if result {
+    @logbook.found_count() == old @logbook.found_count() + 1
+  } else {
+    @logbook == old @logbook
+  }
+
+  // A move that ends on a fit is never passed over.
+  claim if old @grip is none and after(move, old @school, coast) is some(moved) {
+    (@verdict is :no_fit) == not @logbook.lake.fits(moved.pose) and result == is_new_find(@verdict)
+  }
+
+  // While the eels are held, nothing else moves them.
+  if @grip is not none { return false }
+  moved = after(move, @school, coast) else return false
+  @school = moved
+  @verdict = attempt(edit @logbook, @school.pose)
+
+  // After a repeat the eels stay put, or a player who's edging away would be pulled back.
+  :charted(at) | :uncharted(at) = @verdict else return false
+  pose = naming_like(@school.formation, @logbook.entries[at].pose, @school.pose)
+  proof naming.renamings_fit_alike(@logbook.lake, @logbook.entries[at].pose, pose)
+  @school = School { formation: @school.formation, pose }
+  true
+}
+
+fn after(move: Move, school: School, coast: Coast) -> School? {
+  claim if result is some(moved) { moved.formation == school.formation }
+
+  match move {
+    :let_go => school
+    :toggle_pin(eel) => school.toggling_pin(coast, eel)
+    :nudge(shift) => school.nudged(coast, shift)
+    :twist(by) => school.twisted(coast, by)
+    :regroup => School(school.formation)
+  }
+}
+
+// Saves a round, passes the journal through its JSON, and opens the lake again. That gives back the
+// same finds, along with any that another tab had saved. Only its proof calls for this function.
+pub fn Round.reloaded(self, journal: Journal) -> Round? {
+  claim result is some(round) and have_same_finds(round.logbook, journal.restored(@place, @logbook))
+  claim if has_all(@logbook, journal.page(@place).finds) {
+    result is some(round) and have_same_finds(round.logbook, @logbook)
+  }
+
+  var written = copy journal
+  written.write(@place, @logbook)
+  round = Round(@place, try json.try_decode<Journal>(json.encode(written)))
+  (chart, merged) = (@place.chart(), journal.restored(@place, @logbook))
+  proof restoring.finds_come_back(chart, merged, round.logbook)
+  round
+}
