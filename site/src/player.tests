@@ -1,9 +1,12 @@
 // What page tests share: a player who sees the seabed in millimeters.
+import json
 import test_tabs { BrowserTab, TestColor, css, open_blank_tab, wait }
 import ./geometry/placement { Placement }
 import ./geometry/plane { Vector, vector }
+import ./lakes/journal { Journal, Page }
+import ./lakes/place { Place }
 import ./play/school { School }
-import ./rules/formation { Formation }
+import ./rules/formation { Formation, Pose }
 import ./rules/lake { Lake }
 import ./search/survey { survey }
 
@@ -82,4 +85,11 @@ pub fn carry_to(tab: BrowserTab, first: Vector, third: Vector, formation: Format
 pub fn play(tab: BrowserTab, corners: [Vector], formation: Formation = :square) {
   carry_to(tab, corners[0], corners[2], formation: formation)
   tab.pointer_up()
+}
+
+// Writes the journal as another tab would, and says that the lake is complete.
+pub fn save_finds(tab: BrowserTab, place: Place, finds: List<Pose>) {
+  var journal = Journal {}
+  journal.pages[place.code()] = Page { finds, is_complete: true }
+  tab.store(:local, "journal", json.encode(journal))
 }

@@ -5,6 +5,7 @@ import ../rules/logbook { Logbook }
 import ../rules/restoring { has_all, is_restored }
 import ./place { Place }
 
+// Like the finds, `is_complete` is checked again before it's shown.
 pub data Page { finds: List<Pose> = [], is_complete: Bool = false }
 pub Page is Json
 

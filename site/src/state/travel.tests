@@ -1,10 +1,10 @@
-import json
 import test_tabs { BrowserTab, css, wait }
 import ../geometry/placement { Placement }
 import ../geometry/plane { vector }
-import ../lakes/journal { Journal, Page }
 import ../lakes/voyage { Stop }
-import ../player { answers, caption, carry, eels_at, open_game, play, point_at, start, tally }
+import ../player {
+  answers, caption, carry, eels_at, open_game, play, point_at, save_finds, start, tally,
+}
 import ../rules/formation { Pose }
 import ../search/survey { survey }
 
@@ -69,24 +69,19 @@ test "a drag doesn't carry over to another lake" {
   expect eels_at(tab, start) == [0, 1, 2, 3]
 }
 
-fn save_finds(tab: BrowserTab, stop: Stop, finds: List<Pose>) {
-  var journal = Journal {}
-  journal.pages[stop.name] = Page { finds, is_complete: true }
-  tab.store(:local, "journal", json.encode(journal))
-}
-
 test "a saved find that doesn't fit isn't counted, drawn or called complete" {
   tab = open_game()
-  save_finds(tab, :nursery, [Pose { x: 0, y: 0, step_x: 1500, step_y: 0 }])
+  save_finds(tab, :stop(:nursery), [Pose { x: 0, y: 0, step_x: 1500, step_y: 0 }])
   tab.reload()
   expect tally(tab) == "Found 0 of 1 square" and not tab.is_visible("Next lake")
   tab.click("Lakes")
+  wait(1s)
   expect tab.texts(css(".cards small"))[0] == "Square · new" and tab.count(css(".cards .find")) == 0
 }
 
 test "after the last lake of the voyage comes a wild one" {
   tab = open_game("/?lake=kraken")
-  save_finds(tab, :kraken, survey(Stop.kraken.lake()).entries.map(it => it.pose))
+  save_finds(tab, :stop(:kraken), survey(Stop.kraken.lake()).entries.map(it => it.pose))
   expect tally(tab) == "Found 7 of 7 squares"
   tab.click("Next lake")
   expect title(tab)[0] == "The open sea" and tally(tab).starts_with("Found 0 of ")
@@ -95,7 +90,7 @@ test "after the last lake of the voyage comes a wild one" {
 test "a kite that isn't on the chart raises the total, and is still there after a reload" {
   set_time_limit(120s)
   tab = open_game("/?lake=manta")
-  save_finds(tab, :manta, survey(Stop.manta.lake()).entries.map(it => it.pose))
+  save_finds(tab, :stop(:manta), survey(Stop.manta.lake()).entries.map(it => it.pose))
   expect tally(tab) == "Found 6 of 6 kites"
   kite = Placement.of(Pose { x: -1108, y: -273, step_x: 917, step_y: 876 }).corners(:kite)
   play(tab, kite, formation: :kite)

@@ -1,6 +1,7 @@
 // The dialog in which a player chooses a lake.
 import icons { Icon }
 import widgets/dialog
+import ../lakes/charts { Charts }
 import ../lakes/place { Place }
 import ../lakes/voyage { Stop }
 import ../rules/formation { Formation }
@@ -10,8 +11,22 @@ import ../state/saves
 import ../state/travel
 import ./parts { DialogHeader, FormationIcon }
 
+var charts = Charts()
+
 pub view Atlas(on.close) {
   live own_places = saves.journal.own_places()
+
+  // The saved flag only says which lakes are worth surveying. That's done one at a time, so that
+  // the dialog opens at once and can be used meanwhile.
+  task check_complete_lakes {
+    restart on saves.journal
+
+    for place in Stop.all.map(stop => Place.stop(stop)) + @own_places {
+      if @charts.has(place) or not saves.journal.page(place).is_complete { continue }
+      await sleep(30ms)
+      @charts.add(place)
+    }
+  }
 
   <dialog.Dialog class="atlas" aria-label="Lakes" on.close={on.close()}>
     <DialogHeader title="Lakes" on.close={on.close()}/>
@@ -44,7 +59,7 @@ pub view Atlas(on.close) {
 view Card(place: Place, on.open) {
   live finds = finds_in(place)
   live lake = @finds.lake
-  live is_complete = @finds.found_count() > 0 and saves.journal.page(place).is_complete
+  live is_complete = @charts.is_complete(place, saves.journal)
   live is_own = place is not :stop(_)
 
   <li class.complete={@is_complete}>

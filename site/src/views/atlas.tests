@@ -1,11 +1,15 @@
-import test_tabs { BrowserTab, css, role }
+import test_tabs { BrowserTab, css, role, wait }
 import ../lakes/place { Place }
 import ../lakes/voyage { Stop }
-import ../player { answers, open_game, play, tally }
+import ../player { answers, open_game, play, save_finds, tally }
 
 with test_tabs
 
-fn cards(tab: BrowserTab) -> List<Text> { tab.texts(css(".cards small")) }
+// What the cards say, once the complete lakes have been checked.
+fn cards(tab: BrowserTab) -> List<Text> {
+  wait(1s)
+  tab.texts(css(".cards small"))
+}
 
 test "the atlas shows how far each lake has got, and opens one" {
   set_time_limit(120s)
@@ -53,4 +57,19 @@ test "a wild lake advertises what its survey found, and is listed once it has a 
   tab.click("Remove {place.title()}")
   tab.click("Remove")
   expect cards(tab).size == 9
+}
+
+test "a lake is called complete only if its saved finds make it so, whatever the save says" {
+  set_time_limit(120s)
+  (place, card) = each((Place.stop(:sisters), 2), (Place.wild(3, :square), 9))
+  squares = place.chart().entries.map(it => it.pose)
+  tab = open_game()
+  tab.click("Lakes")
+  save_finds(tab, place, squares)
+  expect cards(tab)[card] == "Square · complete" and tab.count(css(".cards .complete")) == 1
+
+  // One square is saved twice, in place of another.
+  save_finds(tab, place, squares[1..] + [squares[1]])
+  expect cards(tab)[card] == "Square · {squares.size - 1} found"
+  expect tab.count(css(".cards .complete")) == 0
 }
