@@ -68,6 +68,30 @@ pub proof fn squares_are_perfect(pose: Pose) {
   claim corners[1].distance_squared(corners[3]) == 2 * side
 }
 
+// The other formations are the shapes that their names say, and none of them is a square.
+pub proof fn formations_are_as_named(formation: Formation, pose: Pose) {
+  spec corners = formation.corners(pose)
+  spec ab = corners[0].distance_squared(corners[1])
+  spec bc = corners[1].distance_squared(corners[2])
+  spec cd = corners[2].distance_squared(corners[3])
+  spec da = corners[3].distance_squared(corners[0])
+  spec ac = corners[0].distance_squared(corners[2])
+  spec bd = corners[1].distance_squared(corners[3])
+  claim if formation == :rectangle {
+    ab == cd and bc == da and ac == bd == ab + bc and ab == 4 * bc
+  }
+
+  claim if formation == :diamond { ab == bc == cd == da and 4 * ac == 9 * bd }
+  claim if formation == :kite { ab == da and bc == cd == 4 * ab }
+
+  // One side runs the same way as the opposite one, and is twice as long.
+  claim if formation == :trapezoid {
+    corners[2].x - corners[3].x == 2 * (corners[1].x - corners[0].x)
+      and corners[2].y - corners[3].y == 2 * (corners[1].y - corners[0].y)
+      and bc == da
+  }
+}
+
 // Every distance between two eels is the distance between their pegs, at one scale.
 pub proof fn formations_keep_their_shape(formation: Formation, pose: Pose, one: Eel, other: Eel) {
   spec corners = formation.corners(pose)

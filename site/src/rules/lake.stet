@@ -36,6 +36,8 @@ pub fn Lake.fits(self, pose: Pose) -> Bool {
 // formation is large enough.
 pub fn Lake.size_in_centimeters(self, pose: Pose) -> Int {
   claim (result > @minimum_size) == @is_large_enough(pose)
+  claim result >= 0 and 100 * result * result >= @formation.size_squared(pose)
+  claim result == 0 or 100 * (result - 1) * (result - 1) < @formation.size_squared(pose)
 
   size_squared = @formation.size_squared(pose)
   var size = 0

@@ -41,7 +41,11 @@ pub fn on_the_way(from: Pose, to: Pose, stroke: Stroke) -> Pose {
   }
 }
 
-fn between(from: Int, to: Int, stroke: Stroke) -> Int { from + (to - from) * stroke / strokes }
+fn between(from: Int, to: Int, stroke: Stroke) -> Int {
+  claim (32 * result - (32 - stroke) * from - stroke * to).abs() < 32
+
+  from + (to - from) * stroke / strokes
+}
 
 // Each corner of either pose is within 210 cm of a corner of the other. That's the longest swim,
 // and then the 60 cm within which two fits are the same.

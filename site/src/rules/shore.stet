@@ -5,7 +5,12 @@ import ./stretch { ShorePoint, is_near_stretch }
 // A closed line of straight stretches. The last point is joined to the first.
 pub data Shore { points: List<ShorePoint> } where points.size >= 3
 
-pub fn Shore.after(self, index: Size) -> ShorePoint { @points[(index + 1) % @points.size] }
+pub fn Shore.after(self, index: Size) -> ShorePoint {
+  claim if index < @points.size - 1 { result == @points[index + 1] }
+  claim if index == @points.size - 1 { result == @points[0] }
+
+  @points[(index + 1) % @points.size]
+}
 
 // Whether any part of the shore is within `distance` of the point.
 pub fn Shore.is_within(self, distance: Distance, point: Point) -> Bool {
