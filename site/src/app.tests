@@ -1,9 +1,9 @@
-import test_tabs { BrowserTab, TestColor, css, wait }
-import ./geometry/plane { Vector, vector }
+import test_tabs { css, wait }
+import ./geometry/plane { vector }
 import ./lakes/voyage { Stop }
 import ./player {
-  answers, caption, carry_to, color_at, drag, eels_at, gaps, open_game, pixel_of, play, start,
-  tally,
+  answers, caption, carry_to, color_at, drag, eels_at, gaps, lanterns, open_game, pixel_of, play,
+  start, tally,
 }
 
 with test_tabs
@@ -74,14 +74,6 @@ test "a huddle of resting eels is too small to count" {
 test "the limits and the size are shown" {
   // The first square's side is 2 × √(110² + 20²) cm, which is 223.6.
   expect open_game().texts(css(".limits dd")) == ["25 cm of the shore", "150 cm", "224 cm"]
-}
-
-// The corners at which a lantern's white middle is drawn.
-fn lanterns(tab: BrowserTab, corners: [Vector]) -> List<Int> {
-  wait(1s)
-  [0, 1, 2, 3].filter(
-    i => color_at(tab, "#water", corners[i]) == TestColor { r: 255, g: 255, b: 255, a: 255 }
-  )
 }
 
 test "hints light one corner and then the opposite one, and following them finds the square" {

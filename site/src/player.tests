@@ -65,6 +65,14 @@ pub fn eels_at(tab: BrowserTab, places: [Vector]) -> List<Int> {
   })
 }
 
+// The corners at which a lantern's white middle is drawn.
+pub fn lanterns(tab: BrowserTab, corners: [Vector]) -> List<Int> {
+  wait(1s)
+  [0, 1, 2, 3].filter(
+    i => color_at(tab, "#water", corners[i]) == TestColor { r: 255, g: 255, b: 255, a: 255 }
+  )
+}
+
 pub fn tally(tab: BrowserTab) -> Text { tab.texts(css(".tally p")).join("") }
 
 pub fn caption(tab: BrowserTab) -> Text { tab.texts(css(".caption p")).join("") }

@@ -1,7 +1,8 @@
 import test_tabs { BrowserTab, css, role, wait }
 import ../lakes/place { Place }
 import ../lakes/voyage { Stop }
-import ../player { answers, open_game, play, save_finds, tally }
+import ../player { answers, eels_at, open_game, play, save_finds, tally }
+import ../rules/formation { Pose }
 
 with test_tabs
 
@@ -72,4 +73,26 @@ test "a lake is called complete only if its saved finds make it so, whatever the
   save_finds(tab, place, squares[1..] + [squares[1]])
   expect cards(tab)[card] == "Square · {squares.size - 1} found"
   expect tab.count(css(".cards .complete")) == 0
+}
+
+test "a thumbnail draws a find on its corners" {
+  tab = open_game()
+  save_finds(tab, :stop(:manta), [Pose { x: -1108, y: -273, step_x: 917, step_y: 876 }])
+  tab.click("Lakes")
+  expect tab.attribute(css(".cards .find"), "points")
+    == "-2942,-2025 -273,-2983 1643,2355 -3777,685"
+}
+
+test "resetting another lake leaves the open one as it is" {
+  set_time_limit(120s)
+  tab = open_game()
+  save_finds(tab, :stop(:mussels), Place.stop(:mussels).chart().entries.map(it => it.pose))
+  play(tab, answers(Stop.nursery.lake())[0])
+  tab.click("Lakes")
+  expect cards(tab)[..2] == ["Square · complete", "Square · complete"]
+  tab.click("Reset Mussel Bank")
+  tab.click("Reset")
+  expect cards(tab)[..2] == ["Square · complete", "Square · new"]
+  tab.click("Close")
+  expect eels_at(tab, answers(Stop.nursery.lake())[0]) == [0, 1, 2, 3]
 }

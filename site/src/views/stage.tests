@@ -1,12 +1,16 @@
-import test_tabs { BrowserTab, css, wait }
+import test_tabs { BrowserTab, TestColor, css, wait }
 import ../geometry/coast { Coast }
+import ../geometry/placement { Placement }
 import ../geometry/plane { Vector, heading, vector }
 import ../lakes/voyage { Stop }
+import ../play/hint { first_hint }
 import ../play/school { Pin, School }
 import ../play/tracks { tracks_from }
 import ../player {
-  caption, carry, color_at, drag, eels_at, gaps, open_game, pixel_of, point_at, start,
+  caption, carry, color_at, drag, eels_at, gaps, lanterns, open_game, pixel_of, play, point_at,
+  start,
 }
+import ../search/survey { survey }
 
 with test_tabs
 
@@ -98,6 +102,13 @@ test "the list gives each eel's distance from the shore" {
   ]
 }
 
+test "an eel that's held near the shore has its own gap, and the player isn't told to let go" {
+  tab = open_game()
+  landing = Coast.of(Stop.nursery.lake().shore).nearest(start[2])
+  carry(tab, start[2], landing.point - landing.direction.perpendicular() * 115.0)
+  expect gaps(tab)[2] == "resting, 12 cm" and caption(tab).starts_with("Get all four eels")
+}
+
 fn has_bead(tab: BrowserTab, place: Vector) -> Bool {
   wait(1s)
   color = color_at(tab, "#water", place)
@@ -164,4 +175,56 @@ test "a square that's too small is shown the outline that it has to outgrow" {
   side =
     [-80.0, -40.0, 0.0, 40.0, 80.0].map(x => color_at(tab, "#water", middle + vector(x, 750.0)))
   expect side.any(color => color.a > 150 and color.r > color.g + 100)
+}
+
+// Where the eels begin, worked out by hand from their pegs and a step of (900, 160).
+const other_formations = [
+  (Stop.slipper, [(-1640, -1220), (1960, -580), (1640, 1220), (-1960, 580)]),
+  (Stop.crystal, [(-2700, -480), (320, -1800), (2700, 480), (-320, 1800)]),
+  (Stop.anvil, [(-740, -1060), (1060, -740), (1640, 1220), (-1960, 580)]),
+  (Stop.manta, [(-1800, -320), (-580, -1960), (2700, 480), (-1220, 1640)]),
+]
+
+test "on coming to another formation's lake, the eels are drawn and measured in that formation" {
+  set_time_limit(120s)
+  tab = open_game()
+  for (stop, places) in other_formations {
+    tab.click("Lakes")
+    tab.click(css(".cards a", showing: stop.title))
+    corners = places.map(((x, y)) => vector(F64(x), F64(y)))
+    expect eels_at(tab, corners) == [0, 1, 2, 3]
+    coast = Coast.of(stop.lake().shore)
+    expect gaps(tab) == corners.map(corner => {
+      gap = (coast.gap(corner) / 10.0).ceil().to_int_clamped()
+      if gap <= stop.reach { "resting, {gap} cm" } else { "{gap} cm away" }
+    })
+  }
+}
+
+test "a kite's lanterns, rings and find are drawn on the kite's corners" {
+  set_time_limit(120s)
+  tab = open_game("/?lake=manta")
+  lake = Stop.manta.lake()
+  hint = first_hint(survey(lake), School(:kite).pose) else panic("there's no hint")
+  kite = Placement.of(hint.pose).corners(:kite)
+  tab.click("Hint")
+  tab.click("Hint")
+  expect lanterns(tab, kite) == [0, 2]
+
+  play(tab, kite, formation: :kite)
+  wait(3s)
+
+  // An eel's body lies along a side, so the far side of its ring is clear. The gold is tinted by
+  // the eel's own glow, and Sky's takes its red down to 239.
+  for eel, head in kite {
+    ahead = (head - kite[(eel + 3) % 4]).normalize_or_zero()
+    ring = color_at(tab, "#water", head + ahead * 280.0)
+    expect ring.a > 200 and ring.r > 230 and ring.g > 200 and ring.b < 160
+  }
+
+  tab.click("Regroup")
+  wait(2s)
+  gold = TestColor { r: 255, g: 214, b: 120, a: 255 }
+  expect kite.all(corner => color_at(tab, "#water", corner) == gold)
+  expect tab.count(css(".pips span")) == 6 and tab.count(css(".pips .found")) == 1
 }
