@@ -112,11 +112,7 @@ pub fn counts_at_most_once(
 
   _ = attempt(edit logbook, pose)
   spec earlier = logbook
-  for other in between {
-    invariant logbook.follows(earlier)
-
-    _ = attempt(edit logbook, other)
-  }
+  for other in between { _ = attempt(edit logbook, other) }
 
   proof spent_for_good(earlier, logbook, pose, renamed)
   not is_new_find(attempt(edit logbook, renamed))

@@ -55,6 +55,8 @@ pub fn Logbook.new(lake: Lake, proposals: [Pose]) -> Logbook {
   var logbook = Logbook { lake, entries: [] }
   for i, pose in proposals {
     invariant logbook.lake == lake and logbook.found_count() == 0
+
+    // Nothing is advertised that the search didn't propose.
     invariant every entry in logbook.entries { proposals.has(entry.pose) }
     invariant every done in proposals[..i] {
       if lake.fits(done) { logbook.knows(done) }

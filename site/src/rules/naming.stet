@@ -47,8 +47,6 @@ pub proof fn renamings_fit_alike(lake: Lake, pose: Pose, renamed: Pose) {
   require is_renaming(lake.formation, pose, renamed)
   claim lake.fits(renamed) == lake.fits(pose)
 
-  prove namings(lake.formation, pose).has(renamed)
-
   renamings_are_one_size(lake.formation, pose, renamed)
   prove lake.is_large_enough(renamed) == lake.is_large_enough(pose)
   prove lake.formation.corners(renamed).all(corner => lake.can_rest_at(corner))

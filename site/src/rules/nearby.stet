@@ -69,9 +69,7 @@ pub proof fn settling_stays_close(lake: Lake, pose: Pose, snug: Pose, known: Pos
 
   claim is_close(lake.formation, known, pose)
 
-  if snug == pose {
-    swim_stays_close(lake, pose, snug, known)
-  } else {
+  if snug != pose {
     swim_stays_close(lake, start, snug, known)
     order_is_ignored(
       lake.formation.corners(known),

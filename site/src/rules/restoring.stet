@@ -1,7 +1,7 @@
 // Why a logbook can be rebuilt from its chart and a list of its finds.
 import ./formation { Pose }
 import ./lake { Lake }
-import ./logbook { Entry, Logbook, are_alike, every_entry_can_be_found }
+import ./logbook { Entry, Logbook, are_alike }
 
 // Every saved pose that fits has been found, and nothing else has been added or found.
 pub spec fn is_restored(logbook: Logbook, before: Logbook, saved: [Pose]) -> Bool {
@@ -45,12 +45,12 @@ spec fn is_part_of(one: Logbook, other: Logbook) -> Bool {
   every entry in one.entries { other.entries.has(entry) }
 }
 
+// No two entries are alike, so each saved find can only restore the entry that it came from.
 pub proof fn finds_come_back(chart: Logbook, played: Logbook, restored: Logbook) {
   require chart.found_count() == 0 and played.follows(chart)
   require is_restored(restored, chart, played.finds())
   claim have_same_finds(restored, played)
 
-  prove every entry in chart.entries { not entry.is_found }
   prove every i in 0..restored.entries.size { played.entries.has(restored.entries[i]) } by {
     nothing_is_gained(chart, played, restored, i)
   }
@@ -80,16 +80,9 @@ proof fn nothing_is_gained(chart: Logbook, played: Logbook, restored: Logbook, a
     } by {
       only_like_itself(played, at, pose)
     }
-
-    prove played.entries[at] == entry
-  } else {
-    if played.entries[at].is_found {
-      prove played.finds().has(entry.pose)
-      prove restored.has_found(entry.pose)
-      every_entry_can_be_found(restored, at)
-    }
-
-    prove played.entries[at] == entry
+  } else if played.entries[at].is_found {
+    // This can't happen, since the find was saved and so has been restored.
+    prove played.finds().has(entry.pose)
   }
 }
 
@@ -108,16 +101,9 @@ proof fn nothing_is_lost(chart: Logbook, played: Logbook, restored: Logbook, at:
 
   entry = played.entries[at]
   if at < chart.entries.size {
-    prove played.entries.has(restored.entries[at])
     entries_differ(played, entry, restored.entries[at])
   } else {
     prove played.finds().has(entry.pose)
-    prove restored.has_found(entry.pose)
-    prove every other in restored.entries {
-      if are_alike(played.lake.formation, other.pose, entry.pose) { other == entry }
-    } by {
-      entries_differ(played, other, entry)
-    }
   }
 }
 
@@ -129,8 +115,6 @@ proof fn entries_differ(logbook: Logbook, one: Entry, other: Entry) {
 proof fn no_more_than(one: Logbook, other: Logbook) {
   require is_part_of(one, other)
   claim one.entries.size <= other.entries.size and one.found_count() <= other.found_count()
-
-  prove one.entries.all_distinct(it => it)
 
   pigeonhole(one.entries, it => it, other.entries)
   pigeonhole(
