@@ -37,6 +37,8 @@ pub fn attempt(edit logbook: Logbook, pose: Pose) -> Verdict {
       and not before.knows(pose)
       and not before.knows(settled(before.lake, pose)))
 
+  claim if result is :uncharted(at) { logbook.entries[at].pose == settled(before.lake, pose) }
+
   // A fit is never taken for one that's far away, so one that's far from them all is credited.
   claim if result.entry() is some(at) {
     is_close(before.lake.formation, logbook.entries[at].pose, pose)
@@ -84,7 +86,7 @@ fn snuggest_near(lake: Lake, pose: Pose) -> Pose? {
 pub fn is_new_find(verdict: Verdict) -> Bool { verdict is :charted(_) | :uncharted(_) }
 
 // Letting go on this pose would count nothing.
-spec fn is_spent(logbook: Logbook, pose: Pose) -> Bool {
+pub spec fn is_spent(logbook: Logbook, pose: Pose) -> Bool {
   not logbook.lake.fits(pose) or logbook.has_found(judged_as(logbook, pose))
 }
 

@@ -9,7 +9,7 @@ import ../rules/formation { Eel }
 import ../rules/logbook { Logbook, Verdict }
 import ../rules/naming { naming_like }
 import ../rules/restoring { has_all, have_same_finds }
-import ./attempt { attempt, is_new_find }
+import ./attempt { attempt, is_new_find, is_spent }
 import ./grip { Grip, Touch }
 import ./hint { Hint, first_hint }
 import ./school { School }
@@ -126,9 +126,14 @@ pub fn Round.play(edit self, coast: Coast, move: Move) -> Bool {
     @logbook == old @logbook
   }
 
-  // A move that ends on a fit is never passed over.
+  // What's judged is the pose that the move ends in, and nothing is while the eels are held.
   claim if old @grip is none and after(move, old @school, coast) is some(moved) {
-    (@verdict is :no_fit) == not @logbook.lake.fits(moved.pose) and result == is_new_find(@verdict)
+    (@verdict is :no_fit) == not @logbook.lake.fits(moved.pose)
+      and result == is_new_find(@verdict)
+      and result == not is_spent(old @logbook, moved.pose)
+      and is_spent(@logbook, moved.pose)
+  } else {
+    not result
   }
 
   // While the eels are held, nothing else moves them.
