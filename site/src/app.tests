@@ -2,8 +2,8 @@ import test_tabs { css, wait }
 import ./geometry/plane { vector }
 import ./lakes/voyage { Stop }
 import ./player {
-  answers, caption, carry_to, color_at, drag, eels_at, gaps, lanterns, open_game, pixel_of, play,
-  start, tally,
+  answers, caption, carry, carry_to, color_at, drag, eels_at, gaps, lanterns, open_game, pixel_of,
+  play, point_at, start, tally,
 }
 
 with test_tabs
@@ -27,6 +27,25 @@ test "a fit that's taken back before it's let go doesn't count" {
   tab.press("escape")
   tab.pointer_up()
   expect tally(tab) == "Found 0 of 1 square"
+}
+
+test "eels that begin on a fit are counted when the player lets go, as the page asks" {
+  tab = open_game("/?lake=wild.square.2799")
+  expect gaps(tab).all(gap => gap.starts_with("resting"))
+  point_at(tab, vector(0.0, 0.0))
+  tab.pointer_down()
+  expect caption(tab) == "All four can rest here. Let go!"
+  tab.pointer_up()
+  expect caption(tab).starts_with("You found a square")
+}
+
+test "eels that are taken back to a find aren't told to get onto the shore" {
+  tab = open_game()
+  play(tab, answers(Stop.nursery.lake())[0])
+  carry(tab, vector(0.0, 0.0), vector(900.0, 0.0))
+  tab.press("escape")
+  tab.pointer_up()
+  expect caption(tab).starts_with("You've already found this square.")
 }
 
 test "the same square with other eels on its corners isn't counted again" {

@@ -45,6 +45,13 @@ test "two tabs on one lake share their finds" {
   expect tally(one) == "Found 2 of 3 squares" and tally(other) == "Found 2 of 3 squares"
 }
 
+test "opening another lake in another tab doesn't take away the news of a find" {
+  tab = open_game()
+  play(tab, answers(Stop.nursery.lake())[0])
+  _ = open_game("/?lake=kraken")
+  expect caption(tab) == "You found a square! That completes the lake."
+}
+
 test "a damaged link says so, and opens a lake that works" {
   tab = open_game("/?lake=wild.squ")
   expect tab.has_text(css(".toast"), "That link doesn't lead to a lake.")
