@@ -2,6 +2,7 @@
 import ../rules/formation { Formation }
 import ../rules/logbook { Logbook, Verdict }
 import ./crew { crew }
+import ./grip { Grip }
 import ./hint { Hint }
 import ./school { School }
 
@@ -10,7 +11,7 @@ pub fn advice(
   school: School,
   verdict: Verdict,
   hint: Hint?,
-  is_held: Bool,
+  grip: Grip?,
 ) -> Text {
   lake = logbook.lake
   name = lake.formation.name
@@ -22,7 +23,7 @@ pub fn advice(
     :no_fit if not lake.is_large_enough(school.pose) => {
       "Too small. Every side has to be longer than {lake.minimum_size} cm."
     }
-    :no_fit if is_held and lake.fits(school.pose) => "All four can rest here. Let go!"
+    :no_fit if grip is not none and lake.fits(school.pose) => "All four can rest here. Let go!"
     :no_fit => if hint is some(it) { about_hint(it) } else { next_step(school) }
   }
 }

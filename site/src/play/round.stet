@@ -47,6 +47,7 @@ pub fn Round.new(place: Place, journal: Journal) -> Round {
 // Takes up a journal that another tab has changed.
 pub fn Round.reread(edit self, journal: Journal) {
   claim @place == old @place and @logbook == journal.restored(@place, @place.chart())
+  claim if @logbook == old @logbook { @verdict == old @verdict }
 
   @logbook = journal.restored(@place, @place.chart())
   @verdict = :no_fit
@@ -107,6 +108,14 @@ pub fn Round.cancel_gesture(edit self) {
 // Ends this pointer's gesture, if it has one, and returns the move that it amounts to.
 pub fn Round.lift(edit self, id: Int) -> Move? {
   claim @place == old @place and @logbook == old @logbook
+
+  // A tap is for its eel. Otherwise the eels are to be judged, unless they're on a find already.
+  claim if old @grip is some(held) and held.has(id) {
+    @grip is none and identical(@school, old @school) and match held.tapped_eel() {
+      some(eel) => result == Move.toggle_pin(eel)
+      none => result == Move.let_go or (result is none and @verdict != :no_fit)
+    }
+  }
 
   held = @grip else return none
   if not held.has(id) { return none }

@@ -9,7 +9,7 @@ import ../state/travel
 live words = if drawing.is_on {
   drawing.flaw?.advice else "Draw a loop on the seabed, in one stroke."
 } else {
-  advice(game.logbook, game.school, game.verdict, game.hint, game.grip is not none)
+  advice(game.logbook, game.school, game.verdict, game.hint, game.grip)
 }
 
 pub view Caption() {
