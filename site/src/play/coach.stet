@@ -15,17 +15,29 @@ pub fn advice(
 ) -> Text {
   lake = logbook.lake
   name = lake.formation.name
+  fits = lake.fits(school.pose)
+
+  // Letting go of a tapped eel would pin it, which moves the formation.
+  is_carried = grip is some(held) and held.tapped_eel() is none
   match verdict {
     :charted(_) => "You found a {name}! {remaining(logbook)}"
     :uncharted(_) => "You found a {name} that wasn't on the chart! {remaining(logbook)}"
-    :repeat(_) =>
-      "You've already found this {name}. It counts once, whichever eel takes which corner."
+    :repeat(_) => already_found(name)
     :no_fit if not lake.is_large_enough(school.pose) => {
       "Too small. Every side has to be longer than {lake.minimum_size} cm."
     }
-    :no_fit if grip is not none and lake.fits(school.pose) => "All four can rest here. Let go!"
-    :no_fit => if hint is some(it) { about_hint(it) } else { next_step(school) }
+    :no_fit if is_carried and fits => "All four can rest here. Let go!"
+    :no_fit if hint is some(it) => about_hint(it)
+    :no_fit if not fits => next_step(school)
+
+    // The eels can be on a fit without being let go there, as at the start or after Escape.
+    :no_fit if logbook.has_found(school.pose) => already_found(name)
+    :no_fit => "All four can rest here. Tap the water, or nudge them, to try it."
   }
+}
+
+fn already_found(name: Str) -> Text {
+  "You've already found this {name}. It counts once, whichever eel takes which corner."
 }
 
 fn remaining(logbook: Logbook) -> Text {

@@ -18,7 +18,8 @@ pub type Round {
   pub readonly place: Place,
   pub readonly logbook: Logbook,
   pub readonly school: School,
-  // The verdict on where the eels were last left. It lasts until they move again.
+  // The verdict on where the eels were last left. It lasts until they move again, and is also
+  // `no_fit` while they haven't been judged.
   pub readonly verdict: Verdict = :no_fit,
   pub readonly grip: Grip? = none,
   latest_hint: Hint? = none,
@@ -49,7 +50,9 @@ pub fn Round.reread(edit self, journal: Journal) {
   claim @place == old @place and @logbook == journal.restored(@place, @place.chart())
   claim if @logbook == old @logbook { @verdict == old @verdict }
 
-  @logbook = journal.restored(@place, @place.chart())
+  logbook = journal.restored(@place, @place.chart())
+  if logbook == @logbook { return }
+  @logbook = logbook
   @verdict = :no_fit
 }
 
@@ -121,7 +124,7 @@ pub fn Round.lift(edit self, id: Int) -> Move? {
   if not held.has(id) { return none }
   @grip = none
   if held.tapped_eel() is some(eel) { return Move.toggle_pin(eel) }
-  if @school.pose != held.before.pose { Move.let_go } else { none }
+  if @verdict == :no_fit { Move.let_go } else { none }
 }
 
 pub type Move = let_go | toggle_pin(Eel) | nudge(shift: Vector) | twist(by: Vector) | regroup
