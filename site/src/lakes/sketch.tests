@@ -22,6 +22,17 @@ test "a figure of eight keeps its larger loop" {
   expect square_meters(Sketch.from_stroke(stroke)).is_near(8.6 * 8.6 / 2.0, 1.5)
 }
 
+test "a stroke with three loops keeps the largest, and not the smallest" {
+  // The loops are a triangle of 1.8 m², a rhombus of 6 m² and a triangle of 4.5 m².
+  stroke = stroke_of([
+    (4500, -1500), (4500, 1500), (1500, 0), (-500, -1500), (-2500, 0), (-4500, 900), (-4500, -900),
+    (-2500, 0), (-500, 1500), (1500, 0),
+  ])
+
+  // The rhombus is enlarged until it's about 8.6 m wide and 6.45 m tall.
+  expect square_meters(Sketch.from_stroke(stroke)).is_near(8.6 * 6.45 / 2.0, 1.5)
+}
+
 test "a dot, a line and a sliver are refused" {
   expect Sketch.from_stroke([]) fails Flaw.too_small
   expect Sketch.from_stroke(stroke_of([(0, 0), (300, 0), (0, 300)])) fails Flaw.too_small
