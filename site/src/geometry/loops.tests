@@ -1,3 +1,4 @@
+import ./coast { Coast }
 import ./plane { vector }
 
 fn loop_of(points: [(F64, F64)]) -> List<Vector> { points.map(((x, y)) => vector(x, y)) }
@@ -15,4 +16,29 @@ test "a bow tie crosses itself, even on its closing stretch, and a box doesn't" 
 
 test "rounding a box cuts off its four corners" {
   expect area(rounded(loop_of([(0.0, 0.0), (4.0, 0.0), (4.0, 4.0), (0.0, 4.0)]))) == 14.0
+}
+
+type Span = Int where 2 <= it <= 9
+data Link { width: Span, height: Span }
+type Chain = List<Link> where 1 <= it.size <= 6
+
+// A row of rhombuses, drawn by weaving out along it and back, so that it crosses itself between
+// each and the next.
+fn woven(chain: Chain) -> List<Vector> {
+  var out: List<Vector> = [vector(0.0, 0.0)]
+  for i, link in chain {
+    (left, side) = (out[out.size - 1].x, if i % 2 == 0 { 1.0 } else { -1.0 })
+    out.push(vector(left + F64(link.width) / 2.0, side * F64(link.height) / 2.0))
+    out.push(vector(left + F64(link.width), 0.0))
+  }
+
+  out + out.reversed().map(point => vector(point.x, -point.y))
+}
+
+test "the largest loop of a chain is kept, wherever the line starts" (chain: Chain, start: u8) {
+  points = Coast(woven(chain)).spaced(601)
+  cut = Int(start) * points.size / 256
+  kept = untangled(points[cut..] + points[..cut])
+  largest = chain.map(link => F64(link.width * link.height) / 2.0).max() else panic("it's empty")
+  expect area(kept).is_near(largest, 0.1) and find_crossing(kept) is none
 }
