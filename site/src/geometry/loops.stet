@@ -52,15 +52,20 @@ pub fn find_crossing(points: [Vector]) -> (Int, Int)? {
   none
 }
 
-// Cuts a loop in two wherever it crosses itself, and keeps the larger part.
+// Cuts a loop in two wherever it crosses itself, and keeps the largest part. A part is measured
+// only once it has no crossing, since loops that run opposite ways cancel out in `area`.
 pub fn untangled(take points: List<Vector>) -> List<Vector> {
-  while find_crossing(points) is some((early, late)) {
-    between = points[early + 1..=late].list()
-    around = points[..=early] + points[late + 1..]
-    points = if area(between) > area(around) { between } else { around }
+  var parts: List<List<Vector>> = [points], largest = List<Vector>()
+  while parts.pop() is some(part) {
+    if find_crossing(part) is some((early, late)) {
+      parts.push(part[early + 1..=late].list())
+      parts.push(part[..=early] + part[late + 1..])
+    } else if area(part) >= area(largest) {
+      largest = part
+    }
   }
 
-  points
+  largest
 }
 
 // Every point at which one loop crosses another.
