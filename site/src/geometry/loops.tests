@@ -42,3 +42,13 @@ test "the largest loop of a chain is kept, wherever the line starts" (chain: Cha
   largest = chain.map(link => F64(link.width * link.height) / 2.0).max() else panic("it's empty")
   expect area(kept).is_near(largest, 0.1) and find_crossing(kept) is none
 }
+
+test "a loop isn't cut short where a straight line passes through its crossing" {
+  points = Coast(woven([Link { width: 8, height: 3 }, Link { width: 8, height: 3 }])).spaced(601)
+  expect area(untangled(points[453..] + points[..453])).is_near(12.0, 0.1)
+}
+
+test "a triangle with many points on each side doesn't cross itself" (width: Span, height: Span) {
+  corners = loop_of([(0.0, 0.0), (F64(width), 1.0), (1.0, F64(height))])
+  expect find_crossing(Coast(corners).spaced(200)) is none
+}
