@@ -28,9 +28,12 @@ pub fn area(points: [Vector]) -> F64 {
   twice.abs() / 2.0
 }
 
-// Whether the line from `a` to `b` passes through the one from `c` to `d`.
+// Whether the line from `a` to `b` passes through the one from `c` to `d`. For two stretches of one
+// straight line, the sides come down to rounding, so their boxes have to overlap too.
 fn lines_cross(a: Vector, b: Vector, c: Vector, d: Vector) -> Bool {
-  is_left(c, a, b) != is_left(d, a, b) and is_left(a, c, d) != is_left(b, c, d)
+  if is_left(c, a, b) == is_left(d, a, b) or is_left(a, c, d) == is_left(b, c, d) { return false }
+  overlap = a.max(b).min(c.max(d)) - a.min(b).max(c.min(d))
+  overlap.x >= 0.0 and overlap.y >= 0.0
 }
 
 fn is_left(point: Vector, from: Vector, to: Vector) -> Bool {
