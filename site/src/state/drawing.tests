@@ -86,3 +86,14 @@ test "a stroke that's interrupted makes no lake" {
   tab.pointer_up()
   expect tab.address() == "/?lake=nursery" and tally(tab) == "Found 0 of 1 square"
 }
+
+test "a palm that the browser rejects doesn't wipe out the stroke" {
+  tab = open_game()
+  tab.click("Draw a lake")
+  carry(tab, vector(-2000.0, 1000.0), vector(2000.0, 1000.0))
+  tab.finger_down(css("#water"), 20.0, 20.0)
+  tab.cancel_touch()
+  point_at(tab, vector(0.0, -1000.0))
+  tab.pointer_up()
+  expect tally(tab) == "Found 0 of 2 squares"
+}
