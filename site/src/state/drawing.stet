@@ -33,7 +33,7 @@ task end_on_leaving {
   end()
 }
 
-pub fn drop_stroke() {
+fn drop_stroke() {
   @stroke = []
   @pointer = none
 }
@@ -47,6 +47,10 @@ pub fn press(touch: Touch) {
 
 pub fn move(touch: Touch) {
   if @pointer == touch.id { @stroke.push(touch.at) }
+}
+
+pub fn interrupt(id: Int) {
+  if @pointer == id { drop_stroke() }
 }
 
 pub fn lift(id: Int) {

@@ -69,6 +69,10 @@ pub fn lift(id: Int) {
   if @round.lift(id) is some(ending) { play(ending) }
 }
 
+pub fn interrupt(id: Int) {
+  if @grip is some(grip) and grip.has(id) { cancel_gesture() }
+}
+
 pub fn cancel_gesture() { @round.cancel_gesture() }
 
 pub fn toggle_pin(eel: Eel) { play(:toggle_pin(eel)) }

@@ -34,7 +34,7 @@ pub view Stage() {
         @is_over_eel = eel_under(game.school, touch_of(event)) is not none
       }
       on.pointerup={lift(event.id)}
-      on.pointercancel={cancel()}
+      on.pointercancel={interrupt(event.id)}
       on.wheel.prevent={roll_wheel(event)}
     ></canvas>
   </div>
@@ -61,8 +61,8 @@ fn lift(id: Int) {
   if drawing.is_on { drawing.lift(id) } else { game.lift(id) }
 }
 
-fn cancel() {
-  if drawing.is_on { drawing.drop_stroke() } else { game.cancel_gesture() }
+fn interrupt(id: Int) {
+  if drawing.is_on { drawing.interrupt(id) } else { game.interrupt(id) }
 }
 
 // The wheel resizes. It turns if it's rolled sideways, or with Shift held.
