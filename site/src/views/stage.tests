@@ -57,6 +57,15 @@ test "the wheel resizes the square, and a sideways roll turns it" {
   expect eels_at(tab, grown.map(it => it.rotate(heading(0.3)))) == [0, 1, 2, 3]
 }
 
+test "a slow scroll on a trackpad resizes the square" {
+  set_time_limit(120s)
+  tab = open_game()
+  for _ in 0..48 { tab.scroll_by(css("#water"), 0.0, -1.0) }
+
+  // That's 2% more than 223.6 cm.
+  expect tab.texts(css(".limits dd"))[2] == "229 cm"
+}
+
 test "a pinch resizes the square, and an interrupted one is taken back" {
   tab = open_game()
   (middle, right) = (pixel_of(tab, vector(0.0, 0.0)), pixel_of(tab, vector(500.0, 0.0)))
