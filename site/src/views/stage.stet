@@ -65,12 +65,23 @@ fn interrupt(id: Int) {
   if drawing.is_on { drawing.interrupt(id) } else { game.interrupt(id) }
 }
 
+// A trackpad sends a pixel at a time, which would be lost when the pose is rounded. So rolls are
+// saved up until they come to this many pixels, which is a change of 1%.
+const least_roll = 24.0
+
+// The pixels of turning, and of shrinking, that are still to be used.
+var saved_roll = vector(0.0, 0.0)
+
 // The wheel resizes. It turns if it's rolled sideways, or with Shift held.
 fn roll_wheel(event: PointerEvent) {
   if drawing.is_on { return }
-  roll = (event.dx + event.dy).clamp(-120.0, 120.0) / 2400.0
+  pixels = (event.dx + event.dy).clamp(-120.0, 120.0)
   is_turning = event.shift or event.dx.abs() > event.dy.abs()
-  game.twist(if is_turning { heading(roll) } else { vector((-roll).exp(), 0.0) })
+  @saved_roll += if is_turning { vector(pixels, 0.0) } else { vector(0.0, pixels) }
+  if @saved_roll.max_abs_component() < least_roll { return }
+  roll = @saved_roll / 2400.0
+  @saved_roll = vector(0.0, 0.0)
+  game.twist(heading(roll.x) * (-roll.y).exp())
 }
 
 live shown_lake: Lake? = if drawing.is_on { none } else { game.logbook.lake }

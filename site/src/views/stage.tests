@@ -66,19 +66,23 @@ test "a slow scroll on a trackpad resizes the square" {
   expect tab.texts(css(".limits dd"))[2] == "229 cm"
 }
 
+// A figure is rounded up to whole centimeters, and each move rounds the pose by a millimeter or so.
+fn shows(figure: Str, millimeters: F64) -> Bool {
+  figure.cut(' ').0.to_float() is some(shown) and shown.is_near(millimeters / 10.0 + 0.5, 1.0)
+}
+
 test "a roll does as much in small pieces as in large ones, either way and on either axis" {
   set_time_limit(180s)
   (piece, way) = each((1, 1.0), (3, -1.0), (40, 1.0), (120, -1.0))
   tab = open_game()
   for _ in 0..120 / piece { tab.scroll_by(css("#water"), 0.0, -way * F64(piece)) }
-  expect tab.texts(css(".limits dd"))[2] == if way > 0.0 { "236 cm" } else { "213 cm" }
+  expect shows(tab.texts(css(".limits dd"))[2], 2236.0 * (way * 0.05).exp())
 
   // Fern's gap changes by about 8 cm in a turn of this size.
   tab.click("Regroup")
   for _ in 0..120 / piece { tab.scroll_by(css("#water"), way * F64(piece), 0.0) }
   gap = Coast.of(Stop.nursery.lake().shore).gap(start[1].rotate(heading(way * 0.05)))
-  shown = gaps(tab)[1].cut(' ').0.to_float() else panic("Fern has no gap")
-  expect shown.is_near(gap / 10.0 + 0.5, 1.0)
+  expect shows(gaps(tab)[1], gap)
 }
 
 test "a pinch resizes the square, and an interrupted one is taken back" {
