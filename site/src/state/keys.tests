@@ -68,3 +68,9 @@ test "keys leave the eels alone during a drag, and while the help is open" {
   expect not tab.is_visible(role(:dialog))
   expect eels_at(tab, start.map(it => it + vector(500.0, 0.0))) == [0, 1, 2, 3]
 }
+
+test "holding H a little too long doesn't give the fit away" {
+  tab = open_game()
+  hold(tab, "h", 2)
+  expect caption(tab).starts_with("A lantern marks one corner.")
+}
