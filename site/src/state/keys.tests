@@ -74,3 +74,13 @@ test "holding H a little too long doesn't give the fit away" {
   hold(tab, "h", 2)
   expect caption(tab).starts_with("A lantern marks one corner.")
 }
+
+test "a held key goes on only if it slides, turns or resizes" {
+  set_time_limit(180s)
+  command = each(commands)
+  tab = open_game()
+  tab.key_down(command.keys)
+  once = tab.screen()
+  tab.key_repeat(command.keys)
+  expect (tab.screen() != once) == (command.id is :arrow(_, _) | :turn(_) | :grow(_))
+}
