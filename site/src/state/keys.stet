@@ -37,7 +37,10 @@ pub const commands: List<Command<Key>> = [
   Command { id: :cancel, label: "Take back a drag, or stop drawing", keys: "escape" },
 ]
 
-pub fn run(key: Key) {
+pub fn run(key: Key, is_repeat: Bool) {
+  // A held key would otherwise pin and free an eel over and over, or use up both hints.
+  if is_repeat and key is not (:arrow(_, _) | :turn(_) | :grow(_)) { return }
+
   if drawing.is_on {
     if key == :cancel { drawing.end() }
     return
