@@ -84,3 +84,26 @@ test "a held key goes on only if it slides, turns or resizes" {
   tab.key_repeat(command.keys)
   expect (tab.screen() != once) == (command.id is :arrow(_, _) | :turn(_) | :grow(_))
 }
+
+test "a lake can be drawn with the keyboard alone" {
+  set_time_limit(120s)
+  tab = open_game()
+  tab.press_in("Draw a lake", "enter")
+
+  // This is a right triangle, which has two squares.
+  for way in ["right", "down"] {
+    tab.press("c")
+    hold(tab, way, 10)
+  }
+
+  tab.press("c")
+  tab.press("f")
+  expect tally(tab) == "Found 0 of 2 squares"
+}
+
+test "the keys are listed in a narrow window too" {
+  tab = open_game()
+  tab.resize(480, 800)
+  tab.click("How to play")
+  expect tab.has_text(role(:dialog), "Turn clockwise")
+}
