@@ -1,11 +1,16 @@
 import test_tabs { BrowserTab, role }
 import ../geometry/coast { Coast }
+import ../geometry/plane { distance }
+import ../lakes/place { Place }
+import ../lakes/sketch { Sketch }
 import ../lakes/voyage { Stop }
+import ../play/school { School }
 import ../player { answers, caption, carry, carry_to, drag, eels_at, gaps, open_game, start, tally }
 
 with test_tabs
 
 fn hold(tab: BrowserTab, key: Str, steps: Int) {
+  if steps == 0 { return }
   tab.key_down(key)
   for _ in 1..steps { tab.key_repeat(key) }
   tab.key_up(key)
@@ -106,4 +111,63 @@ test "the keys are listed in a narrow window too" {
   tab.resize(480, 800)
   tab.click("How to play")
   expect tab.has_text(role(:dialog), "Turn clockwise")
+}
+
+test "the keys make the same lake as a stroke through the same corners" {
+  set_time_limit(180s)
+  corners: List<(Int, Int)> = each(
+    [(-6, -3), (5, -4), (2, 0), (6, 5), (-4, 4)],
+    [(-3, -2), (8, 5), (8, -5), (-3, 2)],
+    [(0, 0), (25, 1), (24, -12)],
+  )
+
+  tab = open_game()
+  tab.press_in("Draw a lake", "enter")
+  var at = (0, 0)
+  for (x, y) in corners {
+    hold(tab, if x < at.0 { "left" } else { "right" }, (x - at.0).abs())
+    hold(tab, if y < at.1 { "up" } else { "down" }, (y - at.1).abs())
+    tab.press("c")
+    at = (x, y)
+  }
+
+  tab.press("f")
+  sketch = Sketch.from_stroke(corners.map(((x, y)) => vector(F64(x), F64(y)) * 200.0))
+  expect tab.address() == "/?lake={Place.drawn(sketch, :square).code()}"
+}
+
+// Makes whichever move brings the eels nearest, until none helps.
+fn steer(edit school: School, moved: fn(School) -> List<School?>, miss: fn(School) -> F64) {
+  while moved(school).filter_map(it => it).min_by(miss) is some(next)
+      and miss(next) < miss(school) {
+    school = next
+  }
+}
+
+test "the keys' steps are fine enough to reach every fit of the voyage" {
+  chart = Place.stop(each(Stop.all)).chart()
+  (formation, coast) = (chart.lake.formation, Coast.of(chart.lake.shore))
+  turns = [heading(step_angle), heading(-step_angle)]
+  growths = [vector(step_growth, 0.0), vector(1.0 / step_growth, 0.0)]
+  slides =
+    [(1.0, 0.0), (0.0, 1.0), (-1.0, 0.0), (0.0, -1.0)].map(((x, y)) => vector(x, y) * step_length)
+  for entry in chart.entries {
+    goal = School { formation, pose: entry.pose }.placement()
+    var school = School(formation)
+    for twists in [turns, growths] {
+      steer(
+        edit school,
+        it => twists.map(twist => it.twisted(coast, twist)),
+        it => distance(it.placement().step, goal.step),
+      )
+    }
+
+    steer(
+      edit school,
+      it => slides.map(shift => it.nudged(coast, shift)),
+      it => distance(it.placement().middle, goal.middle),
+    )
+
+    expect chart.lake.fits(school.pose)
+  }
 }
