@@ -17,7 +17,9 @@ view Page() {
 
   <main
     class="game dark"
-    on.keydown={if @listener.press(event, keys.commands) is some(key) { keys.run(key, event.repeat) }}
+    on.keydown={
+      if @listener.press(event, keys.current) is some(key) { keys.run(key, event.repeat) }
+    }
   >
     <div class="sea">
       <Stage/>

@@ -1,14 +1,20 @@
 // A player's own lake, while it's being drawn.
-import ../geometry/plane { Vector }
+import ../geometry/plane { Vector, vector }
 import ../lakes/place { Place }
 import ../lakes/sketch { Flaw, Sketch }
 import ../play/grip { Touch }
+import ../rules/stretch { seabed_radius }
 import ./game
 import ./saves
 import ./travel
 
 pub var is_on = false
-pub var stroke: List<Vector> = []
+var stroke: List<Vector> = []
+
+// Where the keyboard would put the next corner. It's none until a key has been used to draw.
+var nib: Vector? = none
+
+pub live line = if @nib is some(nib) { @stroke + [nib] } else { copy @stroke }
 
 // Why the last stroke made no lake.
 pub var flaw: Flaw? = none
@@ -24,6 +30,7 @@ pub fn begin() {
 
 pub fn end() {
   @is_on = false
+  @nib = none
   drop_stroke()
 }
 
@@ -41,7 +48,10 @@ fn drop_stroke() {
 pub fn press(touch: Touch) {
   if @pointer is some(id) and id != touch.id { return }
   @pointer = touch.id
-  @stroke = [touch.at]
+  @nib = none
+
+  // A stroke goes on from any corners that the keyboard has made, so a stray click can't lose them.
+  @stroke.push(touch.at)
   @flaw = none
 }
 
@@ -54,8 +64,26 @@ pub fn interrupt(id: Int) {
 }
 
 pub fn lift(id: Int) {
-  if @pointer != id { return }
-  finished = copy @stroke
+  if @pointer == id { finish() }
+}
+
+pub fn move_nib(shift: Vector) {
+  if @pointer is not none { return }
+  edge = F64(seabed_radius)
+  @nib = ((@nib else vector(0.0, 0.0)) + shift).map(it => it.clamp(-edge, edge))
+}
+
+pub fn add_corner() {
+  if @pointer is not none { return }
+  corner = @nib else vector(0.0, 0.0)
+  @nib = corner
+  @stroke.push(corner)
+  @flaw = none
+}
+
+// The lake is made from the line as it's shown, so the nib is its last corner.
+pub fn finish() {
+  finished = copy @line
   drop_stroke()
   sketch = Sketch.from_stroke(finished) catch problem {
     @flaw = problem

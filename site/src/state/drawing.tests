@@ -79,7 +79,7 @@ test "a stroke that's interrupted makes no lake" {
   }
 
   tab.cancel_touch()
-  expect caption(tab) == "Draw a loop on the seabed, in one stroke."
+  expect caption(tab) == "Draw a loop on the seabed, in one stroke or with the keys."
   carry(tab, vector(-3000.0, 0.0), vector(3000.0, 0.0))
   point_at(tab, vector(0.0, 3000.0))
   tab.press("escape")

@@ -1,11 +1,13 @@
-import test_tabs { BrowserTab, role }
+import test_tabs { BrowserTab, role, wait }
 import ../geometry/coast { Coast }
 import ../geometry/plane { distance }
 import ../lakes/place { Place }
 import ../lakes/sketch { Sketch }
 import ../lakes/voyage { Stop }
 import ../play/school { School }
-import ../player { answers, caption, carry, carry_to, drag, eels_at, gaps, open_game, start, tally }
+import ../player {
+  answers, caption, carry, carry_to, color_at, drag, eels_at, gaps, open_game, start, tally,
+}
 
 with test_tabs
 
@@ -101,6 +103,8 @@ test "a lake can be drawn with the keyboard alone" {
     hold(tab, way, 10)
   }
 
+  wait(1s)
+  expect color_at(tab, "#water", vector(2000.0, 1000.0)).a == 255
   tab.press("c")
   tab.press("f")
   expect tally(tab) == "Found 0 of 2 squares"

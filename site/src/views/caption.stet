@@ -7,7 +7,7 @@ import ../state/game
 import ../state/travel
 
 live words = if drawing.is_on {
-  drawing.flaw?.advice else "Draw a loop on the seabed, in one stroke."
+  drawing.flaw?.advice else "Draw a loop on the seabed, in one stroke or with the keys."
 } else {
   advice(game.logbook, game.school, game.verdict, game.hint, game.grip)
 }

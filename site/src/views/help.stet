@@ -42,7 +42,7 @@ pub view Help(on.close) {
           "others, and they count too."
         </p>
       </section>
-      <section class="wide-only">
+      <section>
         <h3>"Keys"</h3>
         <shortcuts.Sheet commands={keys.commands}/>
       </section>

@@ -1,11 +1,13 @@
 // The column beside the lake.
 import browser
 import icons { Icon }
+import widgets/shortcuts
 import widgets/toasts
 import ../rules/formation { Formation }
 import ../state/chimes
 import ../state/drawing
 import ../state/game
+import ../state/keys
 import ../state/travel
 import ./crew_list { CrewList }
 import ./parts { FormationIcon }
@@ -61,6 +63,7 @@ view DrawingNotes() {
       "Your loop is closed, smoothed and sized to fill the seabed. If it crosses itself, its largest "
       "part is kept. Then the page searches it for fits."
     </p>
+    <shortcuts.Sheet commands={keys.drawing_commands}/>
   </div>
 }
 

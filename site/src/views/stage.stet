@@ -122,7 +122,7 @@ fn animate(canvas: HTMLCanvasElement) {
     camera = camera_of(canvas)
     start_picture(pen, camera)
     if drawing.is_on {
-      paint_stroke(pen, drawing.stroke, camera.millimeters_per_pixel())
+      paint_stroke(pen, drawing.line, camera.millimeters_per_pixel())
     } else {
       paint_scene(pen, camera, @scene, motion)
     }
