@@ -1,4 +1,4 @@
-import test_tabs { css, wait }
+import test_tabs { BrowserTab, css, open_blank_tab, wait }
 import ./geometry/plane { vector }
 import ./lakes/voyage { Stop }
 import ./player {
@@ -143,6 +143,21 @@ test "the page fits a small phone, and a finger can play it" {
 
   tab.click("Draw a lake")
   expect tab.bounding_box(css(".stage")).y >= 0.0
+}
+
+fn open_on_touch_screen(address: Str) -> BrowserTab {
+  tab = open_blank_tab()
+  tab.add_touch_screen()
+  tab.set_frame_rate(4)
+  tab.visit(address)
+  tab
+}
+
+test "Copy link is all on a tablet's screen" {
+  tab = open_on_touch_screen("/?lake=wild.square.3")
+  tab.resize(1024, 768)
+  button = tab.bounding_box("Copy link")
+  expect button.x + button.width <= 1024.0
 }
 
 test "a random session doesn't break the page" {
