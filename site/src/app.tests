@@ -160,6 +160,18 @@ test "Copy link is all on a tablet's screen" {
   expect button.x + button.width <= 1024.0
 }
 
+test "nothing spills out of the panel or the page on a touch screen, in play or while drawing" {
+  set_time_limit(120s)
+  tab = open_on_touch_screen("/?lake=wild.square.3")
+  for is_drawing in [false, true] {
+    if is_drawing { tab.click("Draw a lake") }
+    for (width, height) in [(320, 568), (568, 320), (740, 360), (768, 1024), (1366, 1024)] {
+      tab.resize(width, height)
+      expect not tab.overflows_horizontally(css("html, .panel > *, .caption"))
+    }
+  }
+}
+
 test "a random session doesn't break the page" {
   set_time_limit(180s)
   open_game().run_random_steps(40)
