@@ -132,6 +132,7 @@ body {
 
 .own-tools {
   display: flex;
+  flex-wrap: wrap;
   justify-content: space-between;
   align-items: center;
   gap: 0.5rem;
