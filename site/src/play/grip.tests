@@ -37,3 +37,10 @@ test "two fingers on one spot, and a third finger, move nothing" {
   expect grip.move(banks(), touch(400.0, 0.0, id: 2)) is none
   expect grip.move(banks(), touch(400.0, 0.0, id: 3)) is none and not grip.has(3)
 }
+
+test "two pointers that begin on one spot don't throw a pinned eel across the lake" {
+  school = square().toggling_pin(banks(), 0)?.toggling_pin(banks(), 3) else panic("no pins")
+  var grip = Grip(school, touch(0.0, 0.0))
+  grip.add(school, touch(0.0, 0.0, id: 2))
+  expect grip.move(banks(), touch(10.0, 0.0, id: 2)) is none
+}
