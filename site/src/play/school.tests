@@ -97,3 +97,8 @@ test "whichever two eels are pinned first, the formation stays large enough" {
   school = School(lake.formation).toggling_pin(coast, one)?.toggling_pin(coast, other)
   expect school is some(it) and lake.is_large_enough(it.pose)
 }
+
+test "a twist that isn't a number moves nothing, however the eels are pinned" {
+  pins: List<Eel> = each([], [0], [0, 3], [1, 3])
+  expect pinned(pins).twisted(banks(), vector(each(0.0, 1.0), 0.0) / 0.0) is none
+}
