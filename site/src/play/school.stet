@@ -75,6 +75,9 @@ pub fn School.slid(self, coast: Coast, shift: Vector) -> School? {
 
 // Turns by the angle of `twist` and grows by its length, about the anchor if there's one.
 pub fn School.twisted(self, coast: Coast, twist: Vector) -> School? {
+  // A pinch that begins on one spot has no scale.
+  if not twist.length().is_finite() { return none }
+
   match @pins {
     :loose => @placed(@placement().twisted(twist, @placement().middle), :loose)
     :one(anchor) => {
