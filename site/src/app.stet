@@ -3,12 +3,16 @@ import widgets/dialog
 import widgets/shortcuts
 import widgets/toasts
 import widgets/tooltips
+import ./lakes/journal { Journal }
 import ./state/keys
 import ./views/atlas { Atlas }
 import ./views/caption { Caption }
 import ./views/help { Help }
 import ./views/panel { Panel }
 import ./views/stage { Stage }
+
+// No handler resets or removes a lake without a yes.
+claim before Journal.tear_out() { dialog.confirm returned true }
 
 view Page() {
   var listener = shortcuts.Listener()

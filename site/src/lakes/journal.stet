@@ -49,6 +49,7 @@ pub fn Journal.restored(self, place: Place, take logbook: Logbook) -> Logbook {
 // Any finds that another tab has saved are kept too.
 pub fn Journal.write(edit self, place: Place, logbook: Logbook) {
   claim @page(place).finds == (old self).restored(place, logbook).finds()
+  claim @page(place).is_complete == (old self).restored(place, logbook).is_complete()
   claim every code: Text {
     code == place.code() or @pages.get(code) == (old @pages).get(code)
   }

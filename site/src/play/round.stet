@@ -104,6 +104,8 @@ pub fn Round.move(edit self, coast: Coast, touch: Touch) {
 
 pub fn Round.cancel_gesture(edit self) {
   claim @place == old @place and @logbook == old @logbook
+  claim @grip is none
+  claim if old @grip is some(held) { identical(@school, held.before) }
 
   if @grip.take() is some(grip) { @school = grip.before }
 }

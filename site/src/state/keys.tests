@@ -84,7 +84,7 @@ test "holding H a little too long doesn't give the fit away" {
 
 test "a held key goes on only if it slides, turns or resizes" {
   set_time_limit(180s)
-  command = each(commands)
+  command = each(commands())
   tab = open_game()
   tab.key_down(command.keys)
   once = tab.screen()

@@ -44,7 +44,7 @@ pub view Help(on.close) {
       </section>
       <section>
         <h3>"Keys"</h3>
-        <shortcuts.Sheet commands={keys.commands}/>
+        <shortcuts.Sheet commands={keys.commands()}/>
       </section>
     </div>
     <p class="muted">

@@ -63,7 +63,7 @@ view DrawingNotes() {
       "Your loop is closed, smoothed and sized to fill the seabed. If it crosses itself, its largest "
       "part is kept. Then the page searches it for fits."
     </p>
-    <shortcuts.Sheet commands={keys.drawing_commands}/>
+    <shortcuts.Sheet commands={keys.drawing_commands()}/>
   </div>
 }
 
