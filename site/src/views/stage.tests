@@ -283,3 +283,19 @@ test "a finger that has no part in a drag or a stroke can't change how it ends" 
     expect eels_at(tab, start.map(it => it + vector(2000.0, -2000.0))) == [0, 1, 2, 3]
   }
 }
+
+test "with reduced motion the picture holds still, and the eels still go where they're put" {
+  set_time_limit(120s)
+  is_reduced = each(false, true)
+  tab = open_game()
+  tab.set_reduced_motion(is_reduced)
+  drag(tab, vector(0.0, 0.0), vector(1000.0, 500.0))
+  moved = start.map(it => it + vector(1000.0, 500.0))
+  expect eels_at(tab, moved) == [0, 1, 2, 3]
+
+  // Fern's body waves about on the way to Coral.
+  body = [0.2, 0.4, 0.6].map(share => moved[1].mix(moved[0], share))
+  before = body.map(it => color_at(tab, "#water", it))
+  wait(1s)
+  expect (body.map(it => color_at(tab, "#water", it)) == before) == is_reduced
+}
