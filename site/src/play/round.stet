@@ -186,8 +186,11 @@ pub fn Round.reloaded(self, journal: Journal) -> Round? {
 
   var written = copy journal
   written.write(@place, @logbook)
-  round = Round(@place, try json.try_decode<Journal>(json.encode(written)))
+  read_back = try json.try_decode<Journal>(json.encode(written))
+  round = Round(@place, read_back)
   (chart, merged) = (@place.chart(), journal.restored(@place, @logbook))
+  prove identical(read_back.page(@place).finds, merged.finds())
+  prove restoring.is_restored(round.logbook, chart, read_back.page(@place).finds)
   proof restoring.finds_come_back(chart, merged, round.logbook)
   round
 }
