@@ -1,4 +1,8 @@
 import ../geometry/plane { vector }
+import ../lakes/journal { Page }
+import ../rules/formation { Pose }
+import ../rules/naming { namings }
+import ./coach { advice }
 
 fn touch(at: Vector) -> Touch { Touch { id: 1, at, pixel: 10.0 } }
 
@@ -21,4 +25,82 @@ test "a fit counts when it's let go, not while it's held, and comes back after a
   expect not round.play(Coast.of(round.logbook.lake.shore), :let_go)
   expect let_go(edit round) and round.verdict == :charted(2) and round.school == kite
   expect round.reloaded(Journal {})?.logbook.finds() == [kite.pose]
+}
+
+fn pose_of(x: Int, y: Int, step_x: Int, step_y: Int) -> Pose { Pose { x, y, step_x, step_y } }
+
+// Lets go on an exact pose, as no pointer could, and returns what the page then says.
+fn let_go_at(edit round: Round, pose: Pose) -> Text {
+  round.verdict = :no_fit
+  round.school = School { formation: round.school.formation, pose }
+  _ = round.play(Coast.of(round.logbook.lake.shore), :let_go)
+  advice(round.logbook, round.school, round.verdict, round.hint(), round.grip)
+}
+
+fn score(round: Round) -> (Int, Int) { (round.logbook.found_count(), round.logbook.entries.size) }
+
+// Opens Manta from a journal that has its six kites, and any other finds.
+fn finished_manta(others: List<Pose> = []) -> Round {
+  place = Place.stop(:manta)
+  var journal = Journal {}
+  journal.pages[place.code()] = Page { finds: place.chart().entries.map(it => it.pose) + others }
+  Round(place, journal)
+}
+
+test "edging 61 cm along an advertised square finds that square, and only once" {
+  var round = Round(Place.stop(:kraken), Journal {})
+  edged = pose_of(-2761, -831, -1080, -103)
+  expect let_go_at(edit round, edged) == "You found a square! 6 more to go."
+  expect score(round) == (1, 7) and round.school.pose == pose_of(-2797, -1091, -998, -337)
+  expect let_go_at(edit round, edged)
+    == "That's too like a square you've already found to count again."
+  expect score(round) == (1, 7) and round.school.pose == edged
+}
+
+test "each of The Kraken's squares counts, though two are only 127 cm apart" {
+  var round = Round(Place.stop(:kraken), Journal {})
+  for at, entry in copy round.logbook.entries {
+    expect let_go_at(edit round, entry.pose).starts_with("You found a square!")
+    expect score(round) == (at + 1, 7)
+  }
+}
+
+test "edging along a kite that's been found scores nothing" {
+  var round = finished_manta()
+
+  // These are 138, 74, 206 and 73 cm from the closest find.
+  for pose in [
+    pose_of(-901, 43, 1034, 997), pose_of(-728, 346, 1165, 1094), pose_of(-1084, -259, 923, 886),
+    pose_of(-656, 546, 1432, 921),
+  ] {
+    expect let_go_at(edit round, pose)
+      == "That's too like a kite you've already found to count again."
+    expect score(round) == (6, 6) and round.school.pose == pose
+  }
+}
+
+test "a square that's 308 cm from the advertised one raises the total, but its neighbor doesn't" {
+  var round = Round(Place.stop(:nursery), Journal {})
+  expect let_go_at(edit round, pose_of(767, 1728, -535, 2079))
+    == "You found a square that wasn't on the chart! 1 more to go."
+  expect score(round) == (1, 2)
+  expect let_go_at(edit round, pose_of(1135, 1358, 2293, 603))
+    == "That's too like a square you've already found to count again."
+  expect score(round) == (1, 2)
+}
+
+test "a square that's 170 cm from the advertised one is taken for it" {
+  var round = Round(Place.stop(:mussels), Journal {})
+  expect let_go_at(edit round, pose_of(-970, -542, -1746, -933))
+    == "You found a square! That completes the lake."
+  expect score(round) == (1, 1)
+
+  // Each eel takes the corner that's nearest to it.
+  expect namings(:square, pose_of(38, 101, 1014, -2117)).has(round.school.pose)
+}
+
+test "a saved find stays, though it's within 210 cm of another" {
+  round = finished_manta(others: [pose_of(-901, 43, 1034, 997)])
+  expect score(round) == (7, 7)
+  expect round.reloaded(Journal {})?.logbook == round.logbook
 }
