@@ -39,15 +39,15 @@ pub fn attempt(edit logbook: Logbook, pose: Pose) -> Verdict {
 
   claim if result is :uncharted(at) { logbook.entries[at].pose == settled(before.lake, pose) }
 
-  // A fit is never taken for one that's far away, so one that's far from them all is credited.
+  // A fit is never taken for one that's far away.
   claim if result.entry() is some(at) {
     is_close(before.lake.formation, logbook.entries[at].pose, pose)
   }
 
-  claim if before.lake.fits(pose)
-      and every entry in before.entries { not is_close(before.lake.formation, entry.pose, pose) } {
-    result is :uncharted(_)
-  }
+  // The total rises just when a fit is let go over 210 cm from every known fit.
+  claim (result is :uncharted(_))
+    == (before.lake.fits(pose)
+      and every entry in before.entries { not is_close(before.lake.formation, entry.pose, pose) })
 
   // A pose that has been tried is spent. `spent_for_good` shows that it stays so.
   claim is_spent(logbook, pose) and is_new_find(result) == not is_spent(before, pose)

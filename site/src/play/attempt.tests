@@ -2,6 +2,7 @@ import math { tau }
 import random
 import ../geometry/plane { heading }
 import ../lakes/voyage { Stop }
+import ../rules/formation { Formation }
 import ../rules/naming { namings }
 import ../rules/samples { canal, upright_square }
 import ../search/survey { survey }
@@ -71,4 +72,85 @@ test "a long, loose fit counts once, though the eels settle over a meter along i
 test "a kite isn't taken for one a meter away, if the way there leaves the shore" {
   var logbook = all_found(:manta)
   expect attempt(edit logbook, Pose { x: -646, y: 477, step_x: 1433, step_y: 841 }) == :uncharted(6)
+}
+
+// The furthest that a corner of either lies from the nearest corner of the other, in millimeters.
+fn plain_distance(formation: Formation, one: Pose, other: Pose) -> F64 {
+  var furthest = 0.0
+  for (from, to) in [(one, other), (other, one)] {
+    for corner in formation.corners(from) {
+      gaps = formation.corners(to).map(it => F64(corner.distance_squared(it)).sqrt())
+      furthest = max(furthest, gaps.sorted()[0])
+    }
+  }
+
+  furthest
+}
+
+// A plain model of what letting go on a fit comes to. It shares only the settling with the code.
+fn plain_verdict(logbook: Logbook, pose: Pose) -> Verdict {
+  (formation, entries) = (logbook.lake.formation, logbook.entries)
+  for spot in [pose, settled(logbook.lake, pose)] {
+    same = entries.map(it => plain_distance(formation, it.pose, spot) <= 600.0)
+    for at, entry in entries {
+      if same[at] and entry.is_found { return :repeat(at) }
+    }
+
+    if same.find(true) is some(at) { return :charted(at) }
+  }
+
+  distances = entries.map(it => plain_distance(formation, it.pose, pose))
+  for at, entry in entries {
+    if distances[at] <= 2100.0 and distances.all(it => it >= distances[at]) {
+      return if entry.is_found { :repeat(at) } else { :charted(at) }
+    }
+  }
+
+  :uncharted(entries.size)
+}
+
+// Lets go on a fit, and then on each renaming of it, which must count nothing.
+fn check_attempt(edit logbook: Logbook, pose: Pose) {
+  expected = plain_verdict(logbook, pose)
+  expect attempt(edit logbook, pose) == expected
+  for renamed in namings(logbook.lake.formation, pose) {
+    expect attempt(edit logbook, renamed) is :repeat(_)
+  }
+}
+
+// Squares that are 30 cm apart make ties, and distances of just 60 and 210 cm.
+type Berth = Int where -9 <= it <= 9
+
+test "squares along a canal are judged as the model says" (
+  advertised: [Berth],
+  tries: [(Berth, Bool)],
+) {
+  var logbook = Logbook(canal(), advertised.map(berth => upright_square(300 * berth)))
+  for (berth, is_past_it) in tries {
+    check_attempt(edit logbook, upright_square(300 * berth + if is_past_it { 1 } else { 0 }))
+  }
+}
+
+test "a player who edges along the voyage's fits is judged as the model says" {
+  set_time_limit(120s)
+  var logbook = survey(each(Stop.all).lake())
+  var rng = random.new(1)
+  for entry in copy logbook.entries {
+    var pose = entry.pose
+    for step in 1..=1500 {
+      next = Pose {
+        x: pose.x + rng.between(-80, 80),
+        y: pose.y + rng.between(-80, 80),
+        step_x: pose.step_x + rng.between(-50, 50),
+        step_y: pose.step_y + rng.between(-50, 50),
+      }
+
+      if logbook.lake.fits(next) { pose = next }
+      if step % 50 == 0 { check_attempt(edit logbook, pose) }
+    }
+  }
+
+  // However the player wandered, the lake can still be finished.
+  for entry in copy logbook.entries { check_attempt(edit logbook, entry.pose) }
+  expect logbook.is_complete()
 }
