@@ -1,10 +1,12 @@
 import test_tabs { BrowserTab, css, open_blank_tab, wait }
+import ./geometry/placement { Placement }
 import ./geometry/plane { vector }
 import ./lakes/voyage { Stop }
 import ./player {
   answers, caption, carry, carry_to, color_at, drag, eels_at, gaps, lanterns, open_game, pixel_of,
   play, point_at, start, tally,
 }
+import ./rules/formation { Pose }
 
 with test_tabs
 
@@ -58,6 +60,19 @@ test "the same square with other eels on its corners isn't counted again" {
     expect caption(tab).starts_with("You've already found this square.")
     expect tally(tab) == "Found 1 of 1 square"
   }
+}
+
+test "eels that edge along a square swim onto it the first time, and stay put the second" {
+  set_time_limit(120s)
+  tab = open_game("/?lake=kraken")
+  edged = Placement.of(Pose { x: -2761, y: -831, step_x: -1080, step_y: -103 }).corners(:square)
+  play(tab, edged)
+  expect caption(tab) == "You found a square! 6 more to go."
+    and tally(tab) == "Found 1 of 7 squares"
+  expect eels_at(tab, answers(Stop.kraken.lake())[0]) == [0, 1, 2, 3]
+  play(tab, edged)
+  expect caption(tab) == "That's too like a square you've already found to count again."
+  expect tally(tab) == "Found 1 of 7 squares" and eels_at(tab, edged) == [0, 1, 2, 3]
 }
 
 test "as a find settles, each eel keeps the corner that it was brought to" {

@@ -1,15 +1,17 @@
 // What happens when a player lets go of the eels.
 import ../geometry/coast { Coast }
 import ../geometry/placement { Placement }
+import ../rules/closest { closest_known, is_closest }
 import ../rules/formation { Pose }
 import ../rules/lake { Lake }
-import ../rules/logbook { Logbook, Verdict, renaming_is_no_new_find }
+import ../rules/logbook { Logbook, Verdict, are_alike, renaming_is_no_new_find }
 import ../rules/naming { is_renaming, usual_naming }
 import ../rules/nearby { is_close, is_nearby }
 import ../search/settle { settle }
 
 // Judges the pose that the eels were left in. A fit that's like none in the logbook first wriggles
-// to the snuggest one nearby, so that a long, loose fit isn't counted at each step along it.
+// to the snuggest one nearby. If that's like none either, it's taken for the closest known fit
+// within 210 cm, so that a long, loose fit isn't counted at each step along it.
 pub fn attempt(edit logbook: Logbook, pose: Pose) -> Verdict {
   spec before = old logbook
   claim logbook.follows(before)
@@ -31,11 +33,19 @@ pub fn attempt(edit logbook: Logbook, pose: Pose) -> Verdict {
     result is :charted(_) and logbook.has_found(pose)
   }
 
-  // Any other fit counts too, and raises the total, unless it settles onto one that's known.
-  claim (result is :uncharted(_))
-    == (before.lake.fits(pose)
-      and not before.knows(pose)
-      and not before.knows(settled(before.lake, pose)))
+  // Any other fit is taken for a known one that it settles onto, or else for the closest.
+  claim if result is :charted(at) | :repeat(at) and not before.knows(pose) {
+    snug = settled(before.lake, pose)
+    if before.knows(snug) {
+      are_alike(before.lake.formation, before.entries[at].pose, snug)
+    } else {
+      is_closest(before, at, pose)
+    }
+  }
+
+  claim if result is :charted(at) | :repeat(at) {
+    before.entries[at].is_found == (result is :repeat(_))
+  }
 
   claim if result is :uncharted(at) { logbook.entries[at].pose == settled(before.lake, pose) }
 
@@ -52,20 +62,34 @@ pub fn attempt(edit logbook: Logbook, pose: Pose) -> Verdict {
   // A pose that has been tried is spent. `spent_for_good` shows that it stays so.
   claim is_spent(logbook, pose) and is_new_find(result) == not is_spent(before, pose)
 
-  judged = judged_as(logbook, pose)
-  verdict = logbook.record(judged)
+  verdict = logbook.record(judged_as(logbook, pose))
   if verdict.entry() is some(at) {
-    proof nearby.settling_stays_close(logbook.lake, pose, judged, logbook.entries[at].pose)
+    proof judged_as_a_close_fit(before, pose, logbook.entries[at].pose)
+    proof closest.only_a_find_comes_closer(before, logbook, pose)
   }
 
   verdict
 }
 
 fn judged_as(logbook: Logbook, pose: Pose) -> Pose {
-  if logbook.lake.fits(pose) and not logbook.knows(pose) {
-    settled(logbook.lake, pose)
+  if not logbook.lake.fits(pose) or logbook.knows(pose) { return pose }
+  snug = settled(logbook.lake, pose)
+  if logbook.knows(snug) { return snug }
+  if closest_known(logbook, pose) is some(at) { logbook.entries[at].pose } else { snug }
+}
+
+proof fn judged_as_a_close_fit(logbook: Logbook, pose: Pose, fit: Pose) {
+  spec judged = judged_as(logbook, pose)
+
+  require are_alike(logbook.lake.formation, fit, judged)
+  require fit == judged or any entry in logbook.entries { entry.pose == fit }
+
+  claim is_close(logbook.lake.formation, fit, pose)
+
+  if judged == pose or judged == settled(logbook.lake, pose) {
+    nearby.settling_stays_close(logbook.lake, pose, judged, fit)
   } else {
-    pose
+    prove fit == judged
   }
 }
 
@@ -97,9 +121,11 @@ pub proof fn spent_for_good(earlier: Logbook, later: Logbook, pose: Pose, rename
   require is_renaming(earlier.lake.formation, pose, renamed)
   claim is_spent(later, renamed)
 
+  closest.only_a_find_comes_closer(earlier, later, pose)
   naming.renamings_fit_alike(later.lake, pose, renamed)
   naming.renamings_have_one_usual_naming(later.lake.formation, pose, renamed)
   renaming_is_no_new_find(later, pose, renamed)
+  closest.renamings_have_one_closest(later, pose, renamed)
 }
 
 // The same rule, as a player would meet it. Only its proof calls for this function.

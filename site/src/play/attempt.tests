@@ -56,10 +56,12 @@ fn all_found(stop: Stop) -> Logbook {
   logbook
 }
 
-test "a kite isn't taken for one that's over two meters away" {
+test "a kite doesn't settle onto one that's over 210 cm away" {
   var logbook = all_found(:manta)
   pose = Pose { x: -1108, y: -273, step_x: 917, step_y: 876 }
-  expect attempt(edit logbook, pose) == :uncharted(6) and logbook.entries[6].pose == pose
+
+  // The search leads toward entry 1, which is 225 cm away. Entry 3 is 205 cm away.
+  expect settled(logbook.lake, pose) == pose and attempt(edit logbook, pose) == :repeat(3)
 }
 
 test "a long, loose fit counts once, though the eels settle over a meter along it" {
@@ -69,9 +71,10 @@ test "a long, loose fit counts once, though the eels settle over a meter along i
   for renamed in namings(:square, pose) { expect attempt(edit logbook, renamed) == :repeat(1) }
 }
 
-test "a kite isn't taken for one a meter away, if the way there leaves the shore" {
+test "a kite is taken for one a meter away, even if it can't settle there without leaving the shore" {
   var logbook = all_found(:manta)
-  expect attempt(edit logbook, Pose { x: -646, y: 477, step_x: 1433, step_y: 841 }) == :uncharted(6)
+  pose = Pose { x: -646, y: 477, step_x: 1433, step_y: 841 }
+  expect settled(logbook.lake, pose) == pose and attempt(edit logbook, pose) == :repeat(1)
 }
 
 // The furthest that a corner of either lies from the nearest corner of the other, in millimeters.

@@ -1,6 +1,6 @@
 // The sentence that tells a player what has just happened, or what to try next.
 import ../rules/formation { Formation }
-import ../rules/logbook { Logbook, Verdict }
+import ../rules/logbook { Logbook, Verdict, are_alike }
 import ./crew { crew }
 import ./grip { Grip }
 import ./hint { Hint }
@@ -22,7 +22,9 @@ pub fn advice(
   match verdict {
     :charted(_) => "You found a {name}! {remaining(logbook)}"
     :uncharted(_) => "You found a {name} that wasn't on the chart! {remaining(logbook)}"
-    :repeat(_) => already_found(name)
+    :repeat(at) if are_alike(lake.formation, logbook.entries[at].pose, school.pose) =>
+      already_found(name)
+    :repeat(_) => "That's too like a {name} you've already found to count again."
     :no_fit if not lake.is_large_enough(school.pose) => {
       "Too small. Every side has to be longer than {lake.minimum_size} cm."
     }

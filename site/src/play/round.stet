@@ -7,7 +7,7 @@ import ../lakes/journal { Journal }
 import ../lakes/place { Place }
 import ../rules/formation { Eel }
 import ../rules/logbook { Logbook, Verdict }
-import ../rules/naming { naming_like }
+import ../rules/naming { is_renaming, naming_like }
 import ../rules/restoring { has_all, have_same_finds }
 import ./attempt { attempt, is_new_find, is_spent }
 import ./grip { Grip, Touch }
@@ -148,6 +148,14 @@ pub fn Round.play(edit self, coast: Coast, move: Move) -> Bool {
       and is_spent(@logbook, moved.pose)
   } else {
     not result
+  }
+
+  // The eels swim onto a new find, and otherwise stay where the move left them.
+  claim if result {
+    @verdict.entry() is some(at)
+      and is_renaming(@school.formation, @logbook.entries[at].pose, @school.pose)
+  } else if old @grip is none and after(move, old @school, coast) is some(moved) {
+    identical(@school, moved)
   }
 
   // While the eels are held, nothing else moves them.

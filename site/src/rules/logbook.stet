@@ -6,7 +6,7 @@ import ./point { Point }
 
 // An eel can rest anywhere in a band, so each fit has countless close neighbors. Corners that are
 // within this many millimeters of each other are taken to be in the same place.
-pub const same_place = 600
+const same_place = 600
 
 fn is_covered_by(corners: [Point; 4], others: [Point; 4]) -> Bool {
   corners.all(corner => others.any(other => corner.is_within(same_place, other)))

@@ -99,11 +99,20 @@ test "a kite that isn't on the chart raises the total, and is still there after 
   tab = open_game("/?lake=manta")
   save_finds(tab, :stop(:manta), survey(Stop.manta.lake()).entries.map(it => it.pose))
   expect tally(tab) == "Found 6 of 6 kites"
-  kite = Placement.of(Pose { x: -1108, y: -273, step_x: 917, step_y: 876 }).corners(:kite)
+  kite = Placement.of(Pose { x: -882, y: -1043, step_x: 272, step_y: 1011 }).corners(:kite)
   play(tab, kite, formation: :kite)
   expect caption(tab) == "You found a kite that wasn't on the chart! That completes the lake."
   tab.reload()
   expect tally(tab) == "Found 7 of 7 kites"
   play(tab, kite, formation: :kite)
   expect caption(tab).starts_with("You've already found") and tally(tab) == "Found 7 of 7 kites"
+}
+
+test "a find that was saved before fits had to be 210 cm apart still counts" {
+  tab = open_game("/?lake=manta")
+  loose = Pose { x: -901, y: 43, step_x: 1034, step_y: 997 }
+  save_finds(tab, :stop(:manta), survey(Stop.manta.lake()).entries.map(it => it.pose) + [loose])
+  expect tally(tab) == "Found 7 of 7 kites"
+  tab.reload()
+  expect tally(tab) == "Found 7 of 7 kites"
 }

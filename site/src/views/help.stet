@@ -1,7 +1,7 @@
 // How to play.
 import widgets/dialog
 import widgets/shortcuts
-import ../rules/logbook { same_place }
+import ../rules/closest { too_like }
 import ../rules/point { millimeters_per_centimeter }
 import ../state/keys
 import ./parts { DialogHeader }
@@ -33,8 +33,9 @@ pub view Help(on.close) {
           <li>"The middle of every eel's head is in the pale band along the shore."</li>
           <li>"Every side is longer than the lake's minimum. Sides may leave the lake."</li>
           <li>
-            "It's new, whichever eel takes which corner. Once the eels have settled, it differs from "
-            "each earlier find by over {same_place / millimeters_per_centimeter} cm at some corner."
+            "It's new, whichever eel takes which corner. A fit that's within "
+            "{too_like / millimeters_per_centimeter} cm of one that's charted or found is taken for "
+            "that one, and each counts once."
           </li>
         </ul>
         <p>
