@@ -79,6 +79,15 @@ test "edging along a kite that's been found scores nothing" {
   }
 }
 
+test "a seventh kite doesn't complete Manta again" {
+  var round = finished_manta()
+
+  // This is 249 cm from the closest find.
+  expect let_go_at(edit round, pose_of(-882, -1043, 272, 1011))
+    == "You found a kite that wasn't on the chart! That's one more than the lake promised."
+  expect score(round) == (7, 7)
+}
+
 test "a square that's 308 cm from the advertised one raises the total, but its neighbor doesn't" {
   var round = Round(Place.stop(:nursery), Journal {})
   expect let_go_at(edit round, pose_of(767, 1728, -535, 2079))
