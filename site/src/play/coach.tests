@@ -13,6 +13,28 @@ test "a find that wasn't advertised is announced as such, and the rest are count
     == "You found a square that wasn't on the chart! 2 more to go."
 }
 
+// Squares at different berths are at least a meter apart, so each is a find of its own.
+type Berth = Int where -3 <= it <= 3
+
+test "a find is said to complete the lake just if it wasn't complete before, and is now" (
+  advertised: [Berth],
+  finds: [Berth],
+) {
+  var logbook = Logbook(canal(), advertised.map(berth => upright_square(1000 * berth)))
+
+  // The advertised squares come round again, so every run finishes its lake and goes on past that.
+  for berth in finds + advertised + [-3, 3] {
+    was_complete = logbook.is_complete()
+    school = School { formation: :square, pose: upright_square(1000 * berth) }
+    verdict = logbook.record(school.pose)
+    words = advice(logbook, school, verdict, none, none)
+    expect words.ends_with("That completes the lake.")
+      == (logbook.is_complete() and not was_complete)
+    expect words.ends_with("That's one more than the lake promised.")
+      == (was_complete and verdict is :uncharted(_))
+  }
+}
+
 type Step =
   | press_water
   | press_eel
