@@ -27,6 +27,7 @@ pub fn attempt(edit logbook: Logbook, pose: Pose) -> Verdict {
 
   claim logbook.entries.size == before.entries.size + if result is :uncharted(_) { 1 } else { 0 }
   claim if result.entry() is some(at) { at < logbook.entries.size and logbook.entries[at].is_found }
+  claim completes_lake(logbook, result) == (logbook.is_complete() and not before.is_complete())
 
   // The wriggling can't take the eels away from a fit that's advertised.
   claim if before.lake.fits(pose) and before.knows(pose) and not before.has_found(pose) {
@@ -108,6 +109,12 @@ fn snuggest_near(lake: Lake, pose: Pose) -> Pose? {
 }
 
 pub fn is_new_find(verdict: Verdict) -> Bool { verdict is :charted(_) | :uncharted(_) }
+
+// Whether this verdict is what made the logbook complete. A find that's off the chart leaves as
+// many to go as there were, so it only completes a lake that had no entries.
+pub fn completes_lake(logbook: Logbook, verdict: Verdict) -> Bool {
+  logbook.is_complete() and verdict is :charted(_) | :uncharted(0)
+}
 
 // Letting go on this pose would count nothing.
 pub spec fn is_spent(logbook: Logbook, pose: Pose) -> Bool {

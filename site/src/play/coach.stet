@@ -1,6 +1,7 @@
 // The sentence that tells a player what has just happened, or what to try next.
 import ../rules/formation { Formation }
 import ../rules/logbook { Logbook, Verdict, are_alike }
+import ./attempt { completes_lake }
 import ./crew { crew }
 import ./grip { Grip }
 import ./hint { Hint }
@@ -20,8 +21,8 @@ pub fn advice(
   // Letting go of a tapped eel would pin it, which moves the formation.
   is_carried = grip is some(held) and held.tapped_eel() is none
   match verdict {
-    :charted(_) => "You found a {name}! {remaining(logbook)}"
-    :uncharted(_) => "You found a {name} that wasn't on the chart! {remaining(logbook)}"
+    :charted(_) => "You found a {name}! {progress(logbook, verdict)}"
+    :uncharted(_) => "You found a {name} that wasn't on the chart! {progress(logbook, verdict)}"
     :repeat(at) if are_alike(lake.formation, logbook.entries[at].pose, school.pose) =>
       already_found(name)
     :repeat(_) => "That's too like a {name} you've already found to count again."
@@ -42,9 +43,10 @@ fn already_found(name: Str) -> Text {
   "You've already found this {name}. It counts once, whichever eel takes which corner."
 }
 
-fn remaining(logbook: Logbook) -> Text {
+fn progress(logbook: Logbook, verdict: Verdict) -> Text {
+  if completes_lake(logbook, verdict) { return "That completes the lake." }
   count = logbook.entries.size - logbook.found_count()
-  if count == 0 { "That completes the lake." } else { "{count} more to go." }
+  if count == 0 { "That's one more than the lake promised." } else { "{count} more to go." }
 }
 
 fn about_hint(hint: Hint) -> Text {

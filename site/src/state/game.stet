@@ -2,6 +2,7 @@
 import ../geometry/coast { Coast }
 import ../geometry/plane { Vector }
 import ../lakes/place { Place }
+import ../play/attempt { completes_lake }
 import ../play/grip { Touch }
 import ../play/round { Move, Round }
 import ../play/school { Pin }
@@ -89,7 +90,7 @@ fn play(chosen: Move) {
   before = @school
   if @round.play(@coast, chosen) {
     saves.write(@place, @logbook)
-    chimes.ring_find(@logbook.is_complete())
+    chimes.ring_find(completes_lake(@logbook, @verdict))
   }
 
   if chosen is :toggle_pin(eel) and @school.is_pinned(eel) and not before.is_pinned(eel) {

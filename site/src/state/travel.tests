@@ -101,7 +101,8 @@ test "a kite that isn't on the chart raises the total, and is still there after 
   expect tally(tab) == "Found 6 of 6 kites"
   kite = Placement.of(Pose { x: -882, y: -1043, step_x: 272, step_y: 1011 }).corners(:kite)
   play(tab, kite, formation: :kite)
-  expect caption(tab) == "You found a kite that wasn't on the chart! That's one more than the lake promised."
+  expect caption(tab)
+    == "You found a kite that wasn't on the chart! That's one more than the lake promised."
   tab.reload()
   expect tally(tab) == "Found 7 of 7 kites"
   play(tab, kite, formation: :kite)
