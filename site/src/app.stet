@@ -4,7 +4,9 @@ import widgets/shortcuts
 import widgets/toasts
 import widgets/tooltips
 import ./lakes/journal { Journal }
+import ./state/chimes
 import ./state/keys
+import ./state/speaker { BrowserSpeaker, Speaker }
 import ./views/atlas { Atlas }
 import ./views/caption { Caption }
 import ./views/help { Help }
@@ -13,6 +15,11 @@ import ./views/stage { Stage }
 
 // No handler resets or removes a lake without a yes.
 claim before Journal.tear_out() { dialog.confirm returned true }
+
+// A muted page starts no note.
+claim before Speaker.play() { not chimes.is_muted }
+
+with Speaker = BrowserSpeaker {}
 
 view Page() {
   var listener = shortcuts.Listener()

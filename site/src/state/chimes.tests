@@ -1,7 +1,19 @@
 import test_tabs
-import ../player { open_game }
+import ../geometry/placement { Placement }
+import ../lakes/voyage { Stop }
+import ../player { answers, open_game, play, save_finds, tally }
+import ../rules/formation { Pose }
+import ../search/survey { survey }
 
-with test_tabs
+with test_tabs, Speaker = QuietSpeaker {}
+
+data QuietSpeaker {}
+
+QuietSpeaker is Speaker {
+  fn play(self, _frequency: F64, _delay: F64, _length: F64) {}
+}
+
+fn heard() -> List<F64> { Speaker.play.calls.map(call => call.args.frequency) }
 
 test "sound can be turned off, and stays off" {
   tab = open_game()
@@ -9,4 +21,30 @@ test "sound can be turned off, and stays off" {
   tab.click("Sound")
   tab.reload()
   expect tab.attribute("Sound", "aria-pressed") == "false"
+}
+
+test "a muted page starts no note for a pin or a find, and does again once Sound is on" {
+  tab = open_game()
+  tab.click("Sound")
+  tab.click("Pin Coral")
+  expect tab.attribute("Pin Coral", "aria-pressed") == "true"
+  play(tab, answers(Stop.nursery.lake())[0])
+  expect tally(tab) == "Found 1 of 1 square" and heard() == []
+  tab.click("Sound")
+  tab.click("Pin Fern")
+  expect heard() == [440.0]
+}
+
+test "only the find that completes a lake rings the longer tune" {
+  set_time_limit(120s)
+  tab = open_game("/?lake=manta")
+  kites = survey(Stop.manta.lake()).entries.map(it => it.pose)
+  save_finds(tab, :stop(:manta), kites[2..])
+  uncharted = Pose { x: -882, y: -1043, step_x: 272, step_y: 1011 }
+  for pose in [kites[0], kites[1], uncharted] {
+    play(tab, Placement.of(pose).corners(:kite), formation: :kite)
+  }
+
+  tune: List<F64> = [392.0, 440.0, 523.25, 659.25]
+  expect tally(tab) == "Found 7 of 7 kites" and heard() == tune + tune + [783.99, 1046.5] + tune
 }
