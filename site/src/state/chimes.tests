@@ -11,6 +11,7 @@ data QuietSpeaker {}
 
 QuietSpeaker is Speaker {
   fn play(self, _frequency: F64, _delay: F64, _length: F64) {}
+  fn hush(self) -> Speaker.hush { :ok }
 }
 
 fn heard() -> List<F64> { Speaker.play.calls.map(call => call.args.frequency) }
@@ -47,4 +48,12 @@ test "only the find that completes a lake rings the longer tune" {
 
   tune: List<F64> = [392.0, 440.0, 523.25, 659.25]
   expect tally(tab) == "Found 7 of 7 kites" and heard() == tune + tune + [783.99, 1046.5] + tune
+}
+
+test "turning Sound off cuts a tune short" {
+  tab = open_game()
+  play(tab, answers(Stop.nursery.lake())[0])
+  expect Speaker.play.calls.any(call => call.args.delay > 0.5) and Speaker.hush.calls.is_empty()
+  tab.click("Sound")
+  expect Speaker.hush.calls.size == 1
 }

@@ -4,6 +4,8 @@ import browser
 // The frequency is in hertz, and the delay and the length are in seconds.
 pub port Speaker {
   play(frequency: F64, delay: F64, length: F64)
+  // Stops every note, including those whose delay isn't over.
+  hush() within forever
 }
 
 // A browser allows sound only after a click or a key press, so this is made for the first note.
@@ -25,5 +27,13 @@ pub BrowserSpeaker is Speaker {
     volume.connect(context.destination)
     tone.start(start)
     tone.stop(start + length)
+  }
+
+  fn hush(self) -> Speaker.hush {
+    context = speaker.audio.take() else return :ok
+
+    // This only fails for a context that's closed already, or whose page has gone.
+    await context.close() catch _ {}
+    :ok
   }
 }
