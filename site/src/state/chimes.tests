@@ -57,3 +57,28 @@ test "turning Sound off cuts a tune short" {
   tab.click("Sound")
   expect Speaker.hush.calls.size == 1
 }
+
+type Step = pin | toggle_sound | toggle_sound_in_another_tab
+
+test "however Sound goes off, the speaker is hushed after its last note, and only then" {
+  set_time_limit(180s)
+  tab = open_game()
+  var is_on = true, is_ringing = false
+  for step in [Step.pin, each(Step.all), each(Step.all), :pin] {
+    (notes_before, hushes_before) = (heard().size, Speaker.hush.calls.size)
+    if step != :pin { is_on = not is_on }
+    match step {
+      :pin => {
+        tab.click("Regroup")
+        tab.click("Pin Coral")
+      }
+      :toggle_sound => tab.click("Sound")
+      :toggle_sound_in_another_tab => tab.store(:local, "muted", "{not is_on}")
+    }
+
+    (has_rung, was_hushed) = (heard().size > notes_before, Speaker.hush.calls.size > hushes_before)
+    is_ringing = has_rung or (is_ringing and not was_hushed)
+    expect has_rung == (is_on and step == :pin)
+    expect if is_on { not was_hushed } else { not is_ringing }
+  }
+}
