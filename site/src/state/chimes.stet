@@ -9,6 +9,13 @@ const notes = [392.0, 440.0, 523.25, 659.25]
 live muting = storage.slot("muted", false)
 pub live is_muted = @muting.value
 
+// A tune may be under way when Sound is turned off, here or in another tab.
+task fall_silent {
+  run while @is_muted
+
+  _ = await Speaker.hush()
+}
+
 pub fn toggle_muting() { @muting.set(not @is_muted) }
 
 pub fn ring_pin(eel: Eel) { ring(notes[eel], length: 0.4) }
