@@ -1,4 +1,4 @@
-// How far a fit may settle. Whatever it settles onto is taken for it, so this keeps two different
+// How far a fit may settle. Whatever it settles onto is taken for it, so this keeps two distant
 // fits from being taken for one.
 import ./formation { Formation, Pose }
 import ./lake { Lake }
