@@ -75,12 +75,8 @@ pub proof fn only_a_find_comes_closer(earlier: Logbook, later: Logbook, pose: Po
   claim closest_known(later, pose) == closest_known(earlier, pose)
     or (closest_known(later, pose) is some(at) and later.has_found(later.entries[at].pose))
 
-  if closest_known(later, pose) is some(at) {
-    if at < earlier.entries.size {
-      prove closest_known(earlier, pose) == at
-    } else {
-      prove later.has_found(later.entries[at].pose)
-    }
+  if closest_known(later, pose) is some(at) and at >= earlier.entries.size {
+    prove later.has_found(later.entries[at].pose)
   }
 }
 

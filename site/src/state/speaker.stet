@@ -4,6 +4,7 @@ import browser
 // The frequency is in hertz, and the delay and the length are in seconds.
 pub port Speaker {
   play(frequency: F64, delay: F64, length: F64)
+
   // Stops every note, including those whose delay isn't over.
   hush() within forever
 }
