@@ -3,6 +3,7 @@ import ../geometry/plane { vector }
 import ../lakes/journal { Journal }
 import ../lakes/place { Place }
 import ../rules/samples { canal, upright_square }
+import ./attempt { attempt }
 import ./grip { Touch }
 import ./round { Round }
 
@@ -11,6 +12,23 @@ test "a find that wasn't advertised is announced as such, and the rest are count
   verdict = logbook.record(upright_square(0))
   expect advice(logbook, School(:square), verdict, none, none)
     == "You found a square that wasn't on the chart! 2 more to go."
+}
+
+test "a repeat is already found up to 60 cm from the find, and too like it beyond that" {
+  found = "You've already found this square. It counts once, whichever eel takes which corner."
+  too_like = "That's too like a square you've already found to count again."
+  (pose, words) = each(
+    (upright_square(600), found),
+    (upright_square(601), too_like),
+    (upright_square(2100), too_like),
+    // This one is 61 cm away, though it settles to within 60.
+    (upright_square(595, y: 140), too_like),
+  )
+
+  var logbook = Logbook(canal(), [upright_square(0)])
+  _ = attempt(edit logbook, upright_square(0))
+  verdict = attempt(edit logbook, pose)
+  expect advice(logbook, School { formation: :square, pose }, verdict, none, none) == words
 }
 
 // Squares at different berths are at least a meter apart, so each is a find of its own.
