@@ -1,5 +1,6 @@
 // The shapes that the four eels can hold, and where one lies on the seabed.
 import json { Json }
+import ./paper { Layout, Peg, peg }
 import ./point { Point }
 
 pub table Formation | title: Str  | plural: Str {
@@ -13,13 +14,7 @@ pub table Formation | title: Str  | plural: Str {
 // An eel's number, which is also the number of its corner. They go clockwise.
 pub type Eel = Int where 0 <= it < 4
 
-// A corner's place on the squared paper that its formation is drawn on.
-pub type Steps = Int where -3 <= it <= 3
-pub data Peg { along: Steps, across: Steps }
-
-fn peg(along: Steps, across: Steps) -> Peg { Peg { along, across } }
-
-pub table pegs(formation: Formation) -> [Peg; 4] {
+pub table pegs(formation: Formation) -> Layout {
   :square    => [peg(-1, -1), peg(1, -1), peg(1, 1), peg(-1, 1)]
   :rectangle => [peg(-2, -1), peg(2, -1), peg(2, 1), peg(-2, 1)]
   :diamond   => [peg(-3, 0), peg(0, -2), peg(3, 0), peg(0, 2)]

@@ -1,6 +1,7 @@
-// Lakes whose fits can be worked out by hand.
+// Lakes whose fits can be worked out by hand, and layouts of the paper.
 import ./formation { Formation, Pose }
 import ./lake { Lake }
+import ./paper { Layout, peg }
 import ./shore { Shore }
 import ./stretch { ShorePoint }
 
@@ -21,4 +22,9 @@ pub fn canal(height: Int = 2000) -> Lake {
 
 pub fn upright_square(x: Int, y: Int = 0, side: Int = 2000) -> Pose {
   Pose { x, y, step_x: side / 2, step_y: 0 }
+}
+
+pub fn laid(points: [(Int, Int)]) -> Layout {
+  [a, b, c, d] = points.map(((along, across)) => peg(along, across)) else panic("there are four eels")
+  [a, b, c, d]
 }
