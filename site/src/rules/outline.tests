@@ -50,7 +50,7 @@ fn measured(layout: Layout) -> List<Int> {
 
 test "on a corner of the paper, layouts have one usual layout just if they measure the same" {
   set_time_limit(120s)
-  corner = all_pegs.filter(it => it.along <= 0 and it.across <= 0)
+  corner = List.filled_by(points, point).filter(it => it.along <= 0 and it.across <= 0)
   var usual_of = Map<List<Int>, Layout>()
   for b in corner {
     for c in corner {

@@ -25,6 +25,7 @@ pub fn upright_square(x: Int, y: Int = 0, side: Int = 2000) -> Pose {
 }
 
 pub fn laid(points: [(Int, Int)]) -> Layout {
-  [a, b, c, d] = points.map(((along, across)) => peg(along, across)) else panic("there are four eels")
+  [a, b, c, d] =
+    points.map(((along, across)) => peg(along, across)) else panic("there are four eels")
   [a, b, c, d]
 }

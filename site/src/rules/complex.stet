@@ -1,0 +1,58 @@
+// Whole complex numbers. Multiplying by one turns and resizes.
+
+pub data Complex { x: Int, y: Int }
+
+pub fn Complex.times(self, other: Complex) -> Complex {
+  Complex { x: @x * other.x - @y * other.y, y: @x * other.y + @y * other.x }
+}
+
+pub fn Complex.is_zero(self) -> Bool { @x == 0 and @y == 0 }
+
+// This is none unless the division is exact.
+pub fn Complex.over(self, other: Complex) -> Complex? {
+  size = other.x * other.x + other.y * other.y
+  if size == 0 { return none }
+  (x, y) = (@x * other.x + @y * other.y, @y * other.x - @x * other.y)
+  quotient = Complex { x: x / size, y: y / size }
+  if quotient.times(other) == self { quotient } else { none }
+}
+
+pub proof fn dividing_undoes_multiplying(one: Complex, other: Complex) {
+  require not other.is_zero()
+  claim one.times(other).over(other) == one
+
+  (whole, size) = (one.times(other), other.x * other.x + other.y * other.y)
+  prove size > 0
+  prove whole.x * other.x + whole.y * other.y == one.x * size
+  prove whole.y * other.x - whole.x * other.y == one.y * size
+}
+
+// If a : b = c : d and c : d = e : f, then a : b = e : f.
+pub proof fn ratios_carry_over(
+  a: Complex,
+  b: Complex,
+  c: Complex,
+  d: Complex,
+  e: Complex,
+  f: Complex,
+) {
+  require a.times(d) == b.times(c) and c.times(f) == d.times(e) and not d.is_zero()
+  claim a.times(f) == b.times(e)
+
+  (left, right) = (a.times(f), b.times(e))
+  (x, y) = (left.x - right.x, left.y - right.y)
+  (ad, bc, cf, de) = (a.times(d), b.times(c), c.times(f), d.times(e))
+  prove x * d.x - y * d.y
+    == (ad.x - bc.x) * f.x - (ad.y - bc.y) * f.y + (cf.x - de.x) * b.x - (cf.y - de.y) * b.y
+  prove x * d.y + y * d.x
+    == (ad.x - bc.x) * f.y + (ad.y - bc.y) * f.x + (cf.x - de.x) * b.y + (cf.y - de.y) * b.x
+  only_zero_gives_zero(x, y, d.x, d.y)
+}
+
+pub proof fn only_zero_gives_zero(x: Int, y: Int, u: Int, v: Int) {
+  require x * u - y * v == 0 and x * v + y * u == 0 and (u != 0 or v != 0)
+  claim x == 0 and y == 0
+
+  prove u * u + v * v > 0
+  prove x * (u * u + v * v) == 0 and y * (u * u + v * v) == 0
+}

@@ -1,0 +1,146 @@
+// When two layouts of the paper have the same outline.
+import ./complex { Complex }
+import ./paper { Layout, Peg, fault_in }
+
+// Whether sliding, turning and resizing can take one layout to the other, once its eels have taken
+// other corners of it, in either direction.
+pub spec fn is_same_outline(one: Layout, other: Layout) -> Bool {
+  any order: Order { is_similar(reordered(one, order), other) }
+}
+
+// The eight ways to share out the corners that keep the same sides.
+pub type Order = Int where 0 <= it < 8
+
+pub fn reordered(layout: Layout, order: Order) -> Layout {
+  [
+    layout[corner_of(0, order)], layout[corner_of(1, order)],
+    layout[corner_of(2, order)], layout[corner_of(3, order)],
+  ]
+}
+
+// The first four orders go the same way round, and the others go back.
+fn corner_of(eel: Int, order: Order) -> Int {
+  if order < 4 { (order + eel) % 4 } else { (order - eel) % 4 }
+}
+
+// Any three eels make the same triangle in both, whatever its size and whichever way it points.
+pub fn is_similar(one: Layout, other: Layout) -> Bool {
+  claim result == every i in 0..4 {
+    every j in 0..4 {
+      every k in 0..4 {
+        is_same_triangle(one[i], one[j], one[k], other[i], other[j], other[k])
+      }
+    }
+  }
+
+  for i in 0..4 {
+    for j in 0..4 {
+      for k in 0..4 {
+        if not is_same_triangle(one[i], one[j], one[k], other[i], other[j], other[k]) {
+          return false
+        }
+      }
+    }
+  }
+
+  true
+}
+
+// As complex numbers, (c - a) / (b - a) = (r - p) / (q - p). A mirror image has the conjugate.
+pub fn is_same_triangle(a: Peg, b: Peg, c: Peg, p: Peg, q: Peg, r: Peg) -> Bool {
+  way(a, c).times(way(p, q)) == way(a, b).times(way(p, r))
+}
+
+pub fn way(from: Peg, to: Peg) -> Complex {
+  Complex { x: to.along - from.along, y: to.across - from.across }
+}
+
+pub proof fn sameness_goes_both_ways(one: Layout, other: Layout) {
+  require is_same_outline(one, other)
+  claim is_same_outline(other, one)
+
+  prove every order: Order {
+    if is_similar(reordered(one, order), other) { is_same_outline(other, one) }
+  } by {
+    back = if order < 4 { (4 - order) % 4 } else { order }
+    similarity_goes_both_ways(reordered(one, order), other)
+    both_can_be_reordered(other, reordered(one, order), back)
+    prove reordered(reordered(one, order), back) == one by { cases order }
+  }
+}
+
+pub proof fn sameness_carries_over(first: Layout, second: Layout, third: Layout) {
+  require fault_in(second) is none
+  require is_same_outline(first, second) and is_same_outline(second, third)
+  claim is_same_outline(first, third)
+
+  prove every early: Order {
+    every late: Order {
+      if is_similar(reordered(first, early), second)
+          and is_similar(reordered(second, late), third) {
+        is_same_outline(first, third)
+      }
+    }
+  } by {
+    both_can_be_reordered(reordered(first, early), second, late)
+    orders_combine(first, early, late)
+    prove is_apart(reordered(second, late)) by { cases late }
+    similarity_carries_over(reordered(first, combined(early, late)), reordered(second, late), third)
+  }
+}
+
+fn combined(early: Order, late: Order) -> Order {
+  corner_of(late % 4, early) + if (early < 4) == (late < 4) { 0 } else { 4 }
+}
+
+proof fn orders_combine(layout: Layout, early: Order, late: Order) {
+  claim reordered(reordered(layout, early), late) == reordered(layout, combined(early, late))
+}
+
+proof fn both_can_be_reordered(one: Layout, other: Layout, order: Order) {
+  require is_similar(one, other)
+  claim is_similar(reordered(one, order), reordered(other, order))
+
+  prove every eel in 0..4 {
+    0 <= corner_of(eel, order) < 4
+      and reordered(one, order)[eel] == one[corner_of(eel, order)]
+      and reordered(other, order)[eel] == other[corner_of(eel, order)]
+  }
+}
+
+proof fn similarity_goes_both_ways(one: Layout, other: Layout) {
+  require is_similar(one, other)
+  claim is_similar(other, one)
+}
+
+spec fn is_apart(layout: Layout) -> Bool {
+  every i in 0..4 {
+    every j in 0..4 { i == j or layout[i] != layout[j] }
+  }
+}
+
+proof fn similarity_carries_over(first: Layout, second: Layout, third: Layout) {
+  require is_apart(second) and is_similar(first, second) and is_similar(second, third)
+  claim is_similar(first, third)
+
+  prove every i in 0..4 {
+    every j in 0..4 {
+      every k in 0..4 {
+        is_same_triangle(first[i], first[j], first[k], third[i], third[j], third[k])
+      }
+    }
+  } by {
+    if i != j {
+      prove is_same_triangle(first[i], first[j], first[k], second[i], second[j], second[k])
+      prove is_same_triangle(second[i], second[j], second[k], third[i], third[j], third[k])
+      complex.ratios_carry_over(
+        way(first[i], first[k]),
+        way(first[i], first[j]),
+        way(second[i], second[k]),
+        way(second[i], second[j]),
+        way(third[i], third[k]),
+        way(third[i], third[j]),
+      )
+    }
+  }
+}
