@@ -1,5 +1,5 @@
 // Which lake is meant, and the short code that names it in a link.
-import ../rules/formation { Formation }
+import ../rules/formation { Formation, built_in }
 import ../rules/lake { Lake }
 import ../rules/logbook { Logbook }
 import ../rules/shore { Shore }
@@ -82,8 +82,8 @@ pub fn good_wild_place(first_seed: u32, formation: Formation) -> Place {
 pub fn Place.code(self) -> Text {
   match self {
     :stop(stop) => stop.name
-    :wild(seed, formation) => "wild.{formation.name}.{seed}"
-    :drawn(sketch, formation) => "drawn.{formation.name}.{sketch.code()}"
+    :wild(seed, formation) => "wild.{formation.name()}.{seed}"
+    :drawn(sketch, formation) => "drawn.{formation.name()}.{sketch.code()}"
   }
 }
 
@@ -91,9 +91,10 @@ pub fn Place.from_code(code: Str) -> Place? {
   match code.split('.').list() {
     [name] => Place.stop(try Stop.from_name(name))
     ["wild", formation, seed] =>
-      Place.wild(try u32.of(try seed.parse_digits(10)), try Formation.from_name(formation))
-    ["drawn", formation, sketch] =>
-      Place.drawn(try Sketch.from_code(sketch), try Formation.from_name(formation))
+      Place.wild(try u32.of(try seed.parse_digits(10)), try named(formation))
+    ["drawn", formation, sketch] => Place.drawn(try Sketch.from_code(sketch), try named(formation))
     else => none
   }
 }
+
+fn named(name: Str) -> Formation? { built_in.first_where(it => it.name() == name) }

@@ -13,6 +13,6 @@ test "a code that's damaged leads nowhere" {
 }
 
 test "a wild lake that's offered has fits to find" {
-  place = good_wild_place(each(0, 500, u32.max_value()), each(Formation.all))
+  place = good_wild_place(each(0, 500, u32.max_value()), each(built_in))
   expect 1 <= survey(place.lake()).entries.size <= 8
 }

@@ -15,7 +15,7 @@ pub fn advice(
   grip: Grip?,
 ) -> Text {
   lake = logbook.lake
-  name = lake.formation.name
+  name = lake.formation.name()
   fits = lake.fits(school.pose)
 
   // Letting go of a tapped eel would pin it, which moves the formation.
@@ -68,5 +68,5 @@ fn next_step(school: School) -> Text {
 
 // A count of one formation, as in "1 square" or "3 squares".
 pub fn counted(count: Int, formation: Formation) -> Text {
-  count.with_noun(formation.name, formation.plural)
+  count.with_noun(formation.name(), formation.plural())
 }

@@ -1,25 +1,60 @@
 // The shapes that the four eels can hold, and where one lies on the seabed.
 import json { Json }
-import ./paper { Layout, Peg, peg }
+import ./complex { Complex }
+import ./outline { is_usual, usual_layout }
+import ./paper { Layout, Peg, fault_in, peg }
 import ./point { Point }
+import ./sameness { is_same_outline, way }
 
-pub table Formation | title: Str  | plural: Str {
-  square            | "Square"    | "squares"
-  rectangle         | "Rectangle" | "rectangles"
-  diamond           | "Diamond"   | "diamonds"
-  trapezoid         | "Trapezoid" | "trapezoids"
-  kite              | "Kite"      | "kites"
+pub type Formation = square | rectangle | diamond | trapezoid | kite | own(Shape)
+
+pub const built_in: List<Formation> = [:square, :rectangle, :diamond, :trapezoid, :kite]
+
+// An outline that a player has made. It's laid out in the usual way, and is none of the five.
+pub type Shape { layout: Layout }
+  claim fault_in(@layout) is none
+  claim is_new(@layout)
+
+spec fn is_new(layout: Layout) -> Bool {
+  opaque
+
+  is_usual(layout) and every known in built_in { not is_same_outline(layout, pegs(known)) }
 }
+
+// The formation that has this outline. It's none just if the paper refuses the layout.
+pub fn Formation.of(layout: Layout) -> Formation? {
+  claim (result is none) == (fault_in(layout) is not none)
+  claim if result is some(formation) { is_same_outline(layout, pegs(formation)) }
+
+  if fault_in(layout) is not none { return none }
+  usual = usual_layout(layout)
+  built_in.first_where(known => is_same_outline(usual, pegs(known)))
+    else :own(Shape { layout: usual })
+}
+
+pub table Formation.name(self) -> Str {
+  :square    => "square"
+  :rectangle => "rectangle"
+  :diamond   => "diamond"
+  :trapezoid => "trapezoid"
+  :kite      => "kite"
+  :own(_)    => "shape"
+}
+
+pub fn Formation.title(self) -> Text { @name()[..1].upper_ascii() + @name()[1..] }
+
+pub fn Formation.plural(self) -> Text { "{@name()}s" }
 
 // An eel's number, which is also the number of its corner. They go clockwise.
 pub type Eel = Int where 0 <= it < 4
 
 pub table pegs(formation: Formation) -> Layout {
-  :square    => [peg(-1, -1), peg(1, -1), peg(1, 1), peg(-1, 1)]
-  :rectangle => [peg(-2, -1), peg(2, -1), peg(2, 1), peg(-2, 1)]
-  :diamond   => [peg(-3, 0), peg(0, -2), peg(3, 0), peg(0, 2)]
-  :trapezoid => [peg(-1, -1), peg(1, -1), peg(2, 1), peg(-2, 1)]
-  :kite      => [peg(-2, 0), peg(-1, -2), peg(3, 0), peg(-1, 2)]
+  :square     => [peg(-1, -1), peg(1, -1), peg(1, 1), peg(-1, 1)]
+  :rectangle  => [peg(-2, -1), peg(2, -1), peg(2, 1), peg(-2, 1)]
+  :diamond    => [peg(-3, 0), peg(0, -2), peg(3, 0), peg(0, 2)]
+  :trapezoid  => [peg(-1, -1), peg(1, -1), peg(2, 1), peg(-2, 1)]
+  :kite       => [peg(-2, 0), peg(-1, -2), peg(3, 0), peg(-1, 2)]
+  :own(shape) => shape.layout
 }
 
 pub type Offset = Int where -20_000 <= it <= 20_000
@@ -41,6 +76,19 @@ fn Pose.place(self, corner: Peg) -> Point {
 pub fn Formation.corners(self, pose: Pose) -> [Point; 4] {
   [a, b, c, d] = pegs(self)
   [pose.place(a), pose.place(b), pose.place(c), pose.place(d)]
+}
+
+// The pose that puts the first two eels at these points, if there's one.
+pub fn Formation.pose_through(self, first: Point, second: Point) -> Pose? {
+  [a, b, _, _] = pegs(self)
+  step = try Complex { x: second.x - first.x, y: second.y - first.y }.over(way(a, b))
+  reach = Complex { x: a.along, y: a.across }.times(step)
+  Pose {
+    x: try Offset.of(first.x - reach.x),
+    y: try Offset.of(first.y - reach.y),
+    step_x: try Stride.of(step.x),
+    step_y: try Stride.of(step.y),
+  }
 }
 
 // The square of the length of the shortest side, which is how a formation's size is measured.

@@ -1,3 +1,5 @@
+import ./samples { dart, laid, made, wedge }
+
 const upright = Pose { x: 0, y: 0, step_x: 100, step_y: 0 }
 
 test "a tilted square has its corners where a ruler puts them" {
@@ -21,5 +23,30 @@ test "each formation is the shape that its name says" {
 }
 
 test "a formation's size is its shortest side" {
-  expect Formation.all.map(it => it.size_squared(upright) / 10_000) == [4, 4, 13, 4, 5]
+  expect built_in.map(it => it.size_squared(upright) / 10_000) == [4, 4, 13, 4, 5]
+}
+
+test "an outline that's one of the five is that one" {
+  expect made([(0, 0), (2, 1), (1, 3), (-1, 2)]) == :square
+  expect made([(0, 0), (0, 1), (2, 1), (2, 0)]) == :rectangle
+  expect made([(0, 2), (2, 1), (0, -3), (-2, 1)]) == :kite
+  expect made([(0, 0), (3, 0), (3, 1), (0, 1)]) is :own(_)
+  for formation in built_in { expect Formation.of(pegs(formation)) == formation }
+}
+
+test "a layout that the paper refuses makes no formation" {
+  expect Formation.of(laid([(0, 0), (2, 2), (2, 0), (0, 2)])) is none
+}
+
+test "a shape keeps its proportions, and is measured by its sides and not its diagonals" {
+  expect measurements(wedge()) == [9, 36, 18, 9, 45, 18]
+  expect measurements(dart()) == [16, 16, 26, 26, 32, 2]
+  expect dart().size_squared(upright) == 16 * 10_000
+}
+
+test "the formations' names" {
+  expect (built_in + [dart()]).map(it => "{it.title()} {it.plural()}") == [
+    "Square squares", "Rectangle rectangles", "Diamond diamonds", "Trapezoid trapezoids",
+    "Kite kites", "Shape shapes",
+  ]
 }

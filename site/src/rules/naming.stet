@@ -16,7 +16,26 @@ pub fn namings(formation: Formation, pose: Pose) -> List<Pose> {
     :square => [pose, quarter_turn(pose), half_turn, quarter_turn(half_turn)]
     :rectangle | :diamond => [pose, half_turn]
     :trapezoid | :kite => [pose]
+    :own(_) => searched_namings(formation, pose)
   }
+}
+
+// A shape needn't turn onto itself about the paper's middle, so the first two eels try every pair
+// of corners.
+fn searched_namings(formation: Formation, pose: Pose) -> List<Pose> {
+  corners = formation.corners(pose)
+  var found = List<Pose>()
+  for first in corners {
+    for second in corners {
+      other = formation.pose_through(first, second) else continue
+      others = formation.corners(other)
+      if corners.all(it => others.has(it)) and others.all(it => corners.has(it)) {
+        found.push(other)
+      }
+    }
+  }
+
+  found
 }
 
 fn quarter_turn(pose: Pose) -> Pose { Pose { ..pose, step_x: -pose.step_y, step_y: pose.step_x } }

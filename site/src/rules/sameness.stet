@@ -4,8 +4,14 @@ import ./paper { Layout, Peg, fault_in }
 
 // Whether sliding, turning and resizing can take one layout to the other, once its eels have taken
 // other corners of it, in either direction.
-pub spec fn is_same_outline(one: Layout, other: Layout) -> Bool {
-  any order: Order { is_similar(reordered(one, order), other) }
+pub fn is_same_outline(one: Layout, other: Layout) -> Bool {
+  claim result == any order: Order { is_similar(reordered(one, order), other) }
+
+  for order in 0..8 {
+    if is_similar(reordered(one, order), other) { return true }
+  }
+
+  false
 }
 
 // The eight ways to share out the corners that keep the same sides.

@@ -29,3 +29,13 @@ pub fn laid(points: [(Int, Int)]) -> Layout {
     points.map(((along, across)) => peg(along, across)) else panic("there are four eels")
   [a, b, c, d]
 }
+
+pub fn made(points: [(Int, Int)]) -> Formation {
+  Formation.of(laid(points)) else panic("the paper refuses that")
+}
+
+pub fn wedge() -> Formation { made([(0, 0), (2, 0), (1, 1), (0, 1)]) }
+
+pub fn parallelogram() -> Formation { made([(0, 0), (2, 0), (3, 1), (1, 1)]) }
+
+pub fn dart() -> Formation { made([(-2, -2), (1, 0), (-2, 2), (0, 0)]) }

@@ -1,6 +1,7 @@
 import math { tau }
 import ../geometry/plane { distance, heading, vector, vector_to }
 import ../lakes/generator { generate_shore }
+import ../rules/formation { built_in }
 import ../rules/logbook { are_alike }
 import ../rules/samples { lake_of }
 
@@ -28,7 +29,7 @@ test "a square that's too small isn't advertised" {
 }
 
 test "a formation that's planted in a star of spikes is found" {
-  formation = each(Formation.all)
+  formation = each(built_in)
   pose = Pose { x: 300, y: -200, step_x: 1000, step_y: 450 }
   var points = List<(Int, Int)>()
   corners = formation.corners(pose)

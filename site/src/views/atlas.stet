@@ -4,7 +4,7 @@ import widgets/dialog
 import ../lakes/charts { Charts }
 import ../lakes/place { Place }
 import ../lakes/voyage { Stop }
-import ../rules/formation { Formation }
+import ../rules/formation { Formation, built_in }
 import ../rules/logbook { Logbook }
 import ../state/game
 import ../state/saves
@@ -36,14 +36,14 @@ pub view Atlas(on.close) {
     </ul>
     <h3>"A new wild lake"</h3>
     <div class="row">
-      for formation in Formation.all {
+      for formation in built_in key formation {
         <button
           on.click={
             travel.go_wild(formation)
             on.close()
           }
         >
-          <FormationIcon formation={formation}/>{formation.title}
+          <FormationIcon formation={formation}/>{formation.title()}
         </button>
       }
     </div>
@@ -78,7 +78,7 @@ view Card(place: Place, on.open) {
         }
       </svg>
       <b>{place.title()}</b>
-      <small>"{@lake.formation.title} · {progress(@finds.found_count(), @is_complete)}"</small>
+      <small>"{@lake.formation.title()} · {progress(@finds.found_count(), @is_complete)}"</small>
     </a>
     if @is_own or @finds.found_count() > 0 {
       <button

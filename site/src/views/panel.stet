@@ -3,7 +3,7 @@ import browser
 import icons { Icon }
 import widgets/shortcuts
 import widgets/toasts
-import ../rules/formation { Formation }
+import ../rules/formation { Formation, built_in }
 import ../state/chimes
 import ../state/drawing
 import ../state/game
@@ -70,10 +70,10 @@ view DrawingNotes() {
 view OwnLakeTools() {
   <div class="own-tools">
     <div class="segmented" role="group" aria-label="Formation">
-      for formation in Formation.all {
+      for formation in built_in key formation {
         <button
-          aria-label={formation.title}
-          data-tip={formation.title}
+          aria-label={formation.title()}
+          data-tip={formation.title()}
           aria-pressed={formation == game.school.formation}
           on.click={travel.go_to(game.place.for_formation(formation))}
         >

@@ -23,7 +23,7 @@ pub view Tally() {
       <h2>{game.place.title()}</h2>
     </hgroup>
     if @total == 0 {
-      <p>"The page found no {game.school.formation.plural} here. Can you?"</p>
+      <p>"The page found no {game.school.formation.plural()} here. Can you?"</p>
     } else {
       <p>"Found {@found} of {counted(@total, game.school.formation)}"</p>
     }
