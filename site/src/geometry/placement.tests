@@ -1,21 +1,23 @@
+import ../rules/paper { Layout }
+import ../rules/samples { five_and }
 import ./plane { distance, vector_to }
 
-test "a placement has the same corners as its pose" (formation: Formation, pose: Pose) {
+test "a placement has the same corners as its pose" (layout: Layout, pose: Pose) {
   placement = Placement.of(pose)
-  expect placement.corners(formation) == formation.corners(pose).map(it => vector_to(it))
+  for formation in five_and(layout) {
+    expect placement.corners(formation) == formation.corners(pose).map(it => vector_to(it))
+  }
+
   expect placement.to_pose() == pose
 }
 
-test "any two eels decide where the others go" (
-  formation: Formation,
-  pose: Pose,
-  one: Eel,
-  other: Eel,
-) {
+test "any two eels decide where the others go" (layout: Layout, pose: Pose, one: Eel, other: Eel) {
   if one == other { return }
-  corners = Placement.of(pose).corners(formation)
-  rebuilt = Placement.through(formation, (one, corners[one]), (other, corners[other]))
-  expect rebuilt.to_pose() == pose
+  for formation in five_and(layout) {
+    corners = Placement.of(pose).corners(formation)
+    rebuilt = Placement.through(formation, (one, corners[one]), (other, corners[other]))
+    expect rebuilt.to_pose() == pose
+  }
 }
 
 test "a twist leaves its pivot where it was" {

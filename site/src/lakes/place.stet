@@ -18,6 +18,7 @@ const open_sea_reach = 15
 
 // A wild lake that hides more fits than this is a chore.
 const most_wild_fits = 8
+const most_wild_tries = 20
 
 pub fn Place.lake(self) -> Lake {
   match self {
@@ -69,32 +70,45 @@ pub fn Place.for_formation(self, formation: Formation) -> Place {
   }
 }
 
-// The first wild lake from this seed on in which a survey finds a few fits.
+// The first wild lake from this seed on in which a survey finds a few fits. Some shapes fit few
+// shores, so for a player's own it's the twentieth if none before that will do.
 pub fn good_wild_place(first_seed: u32, formation: Formation) -> Place {
   var seed = first_seed
   loop {
     place = Place.wild(seed, formation)
+    if formation is :own(_) and seed -% first_seed == most_wild_tries - 1 { return place }
     if 1 <= place.chart().entries.size <= most_wild_fits { return place }
     seed = seed +% 1
   }
 }
 
+// A shape's layout comes last, so that a link that was cut short can't pass for another lake.
 pub fn Place.code(self) -> Text {
   match self {
     :stop(stop) => stop.name
-    :wild(seed, formation) => "wild.{formation.name()}.{seed}"
-    :drawn(sketch, formation) => "drawn.{formation.name()}.{sketch.code()}"
+    :wild(seed, formation) => "wild.{formation.name()}.{seed}{ending(formation)}"
+    :drawn(sketch, formation) => "drawn.{formation.name()}.{sketch.code()}{ending(formation)}"
   }
+}
+
+fn ending(formation: Formation) -> Text {
+  if formation is :own(_) { ".{formation.code()}" } else { "" }
 }
 
 pub fn Place.from_code(code: Str) -> Place? {
   match code.split('.').list() {
     [name] => Place.stop(try Stop.from_name(name))
-    ["wild", formation, seed] =>
-      Place.wild(try u32.of(try seed.parse_digits(10)), try named(formation))
-    ["drawn", formation, sketch] => Place.drawn(try Sketch.from_code(sketch), try named(formation))
+    [kind, "shape", shore, layout] => open_sea_place(kind, shore, try Formation.from_code(layout))
+    [kind, name, shore] =>
+      open_sea_place(kind, shore, try built_in.first_where(it => it.name() == name))
     else => none
   }
 }
 
-fn named(name: Str) -> Formation? { built_in.first_where(it => it.name() == name) }
+fn open_sea_place(kind: Str, shore: Str, formation: Formation) -> Place? {
+  match kind {
+    "wild" => Place.wild(try u32.of(try shore.parse_digits(10)), formation)
+    "drawn" => Place.drawn(try Sketch.from_code(shore), formation)
+    else => none
+  }
+}

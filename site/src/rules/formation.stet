@@ -45,6 +45,21 @@ pub fn Formation.title(self) -> Text { @name()[..1].upper_ascii() + @name()[1..]
 
 pub fn Formation.plural(self) -> Text { "{@name()}s" }
 
+// Eight digits from 0 to 6, which give the column and the row of each eel on the paper.
+pub fn Formation.code(self) -> Text {
+  [a, b, c, d] = pegs(self)
+  "{a.code()}{b.code()}{c.code()}{d.code()}"
+}
+
+// A code comes from outside, so it's held to the same checks as the paper.
+pub fn Formation.from_code(code: Str) -> Formation? {
+  [a, b, c, d, e, f, g, h] = code.bytes else return none
+  Formation.of([
+    try Peg.from_digits(a, b), try Peg.from_digits(c, d),
+    try Peg.from_digits(e, f), try Peg.from_digits(g, h),
+  ])
+}
+
 // An eel's number, which is also the number of its corner. They go clockwise.
 pub type Eel = Int where 0 <= it < 4
 

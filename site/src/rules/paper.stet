@@ -13,6 +13,12 @@ pub fn Peg.distance_squared(self, other: Peg) -> Int {
   along * along + across * across
 }
 
+pub fn Peg.code(self) -> Text { "{@along + 3}{@across + 3}" }
+
+pub fn Peg.from_digits(column: u8, row: u8) -> Peg? {
+  peg(try Steps.of(Int(column) - '3'), try Steps.of(Int(row) - '3'))
+}
+
 // This is positive if the three go round clockwise, and 0 if they're in a line.
 pub fn turn(a: Peg, b: Peg, c: Peg) -> Int {
   (b.along - a.along) * (c.across - a.across) - (b.across - a.across) * (c.along - a.along)

@@ -1,5 +1,5 @@
 // Lakes whose fits can be worked out by hand, and layouts of the paper.
-import ./formation { Formation, Pose }
+import ./formation { Formation, Pose, built_in }
 import ./lake { Lake }
 import ./paper { Layout, peg }
 import ./shore { Shore }
@@ -39,3 +39,8 @@ pub fn wedge() -> Formation { made([(0, 0), (2, 0), (1, 1), (0, 1)]) }
 pub fn parallelogram() -> Formation { made([(0, 0), (2, 0), (3, 1), (1, 1)]) }
 
 pub fn dart() -> Formation { made([(-2, -2), (1, 0), (-2, 2), (0, 0)]) }
+
+// The five formations, and the one that this layout makes, if it makes one.
+pub fn five_and(layout: Layout) -> List<Formation> {
+  built_in + [layout].filter_map(it => Formation.of(it))
+}
