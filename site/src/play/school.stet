@@ -1,9 +1,9 @@
 // The four eels, and the ways that a player can move them. Each move gives a new School, and one
 // that can't be made gives none.
 import ../geometry/coast { Coast }
-import ../geometry/placement { Placement }
-import ../geometry/plane { Vector, distance, vector }
-import ../rules/formation { Eel, Formation, Pose }
+import ../geometry/placement { Placement, peg_of }
+import ../geometry/plane { Vector, distance, heading, vector }
+import ../rules/formation { Eel, Formation, Pose, Stride }
 import ../rules/stretch { seabed_radius }
 
 // A pinned eel stays on the shore, though it can slide along it.
@@ -19,8 +19,33 @@ const shortest_step = 120.0
 const closest_pins = 900.0
 
 pub fn School.new(formation: Formation) -> School {
-  (step_x, step_y) = if formation == :square { (1100, 200) } else { (900, 160) }
+  (step_x, step_y) = match formation {
+    :square => (1100, 200)
+    :own(_) => first_step(formation)
+    else => (900, 160)
+  }
+
   School { formation, pose: Pose { x: 0, y: 0, step_x, step_y } }
+}
+
+// A shape begins about as wide as the five do, unless its shortest side would then be too short.
+fn first_step(shape: Formation) -> (Stride, Stride) {
+  radius = [0, 1, 2, 3].map(eel => peg_of(shape, eel).length()).sorted()[3]
+  step = heading(0.18) * max(2700.0 / radius, 1550.0 / shortest_side(shape))
+  pose = Placement { middle: vector(0.0, 0.0), step }.to_pose() else panic("a shape has a size")
+  (pose.step_x, pose.step_y)
+}
+
+// In steps of the paper.
+fn shortest_side(formation: Formation) -> F64 {
+  F64(formation.size_squared(Pose { x: 0, y: 0, step_x: 1, step_y: 0 })).sqrt()
+}
+
+// How near two pinned eels may come. Two that face each other across a dent can be nearer than any
+// side is long, and two at the ends of a long shape would take it below the shortest step.
+fn School.least_room(self, one: Eel, other: Eel) -> F64 {
+  steps = distance(peg_of(@formation, one), peg_of(@formation, other))
+  max(closest_pins * min(steps / shortest_side(@formation), 1.0), 1.1 * shortest_step * steps)
 }
 
 pub fn School.placement(self) -> Placement { Placement.of(@pose) }
@@ -44,7 +69,7 @@ pub fn School.toggling_pin(self, coast: Coast, eel: Eel) -> School? {
     :loose => @hung_from(coast, eel, @corner(eel))
     :one(kept) | :two(_, kept) => {
       // The nearest shore is often beside the other pin, and going there would crush the formation.
-      room = (0.9 * distance(kept.at, @corner(eel))).clamp(closest_pins, 3000.0)
+      room = min(0.9 * distance(kept.at, @corner(eel)), 3000.0)
       @strung_from(coast, kept, eel, @corner(eel), room: room)
     }
   }
@@ -120,8 +145,9 @@ fn School.walked(self, coast: Coast, pin: Pin, length: F64) -> School? {
   // A slider that meets the anchor hops over it.
   var milepost = coast.nearest(pin.at).milepost + length
   if @led_by(pin.eel).pins is :two(anchor, _) {
+    room = @least_room(anchor.eel, pin.eel)
     for _ in 0..200 {
-      if distance(coast.at(milepost).point, anchor.at) >= closest_pins { break }
+      if distance(coast.at(milepost).point, anchor.at) >= room { break }
       milepost += length
     }
   }
@@ -138,18 +164,19 @@ fn School.hung_from(self, coast: Coast, eel: Eel, near: Vector) -> School? {
 }
 
 // Keeps the anchor, and pins a second eel to the shore that's nearest to a point, among that which
-// is at least `room` from the anchor.
+// is at least `room` from the anchor, and no nearer than the two may come.
 fn School.strung_from(
   self,
   coast: Coast,
   anchor: Pin,
   eel: Eel,
   near: Vector,
-  room: F64 = closest_pins,
+  room: F64 = 0.0,
 ) -> School? {
+  least = max(room, @least_room(anchor.eel, eel))
   var at = coast.nearest(near).point
-  if distance(at, anchor.at) < room {
-    clear = coast.points.filter(point => distance(point, anchor.at) >= room)
+  if distance(at, anchor.at) < least {
+    clear = coast.points.filter(point => distance(point, anchor.at) >= least)
     at = try clear.min_by(point => distance(point, near))
   }
 

@@ -1,6 +1,9 @@
 import ../geometry/plane { heading }
 import ../lakes/voyage { Stop }
-import ../rules/samples { canal, upright_square }
+import ../rules/formation { built_in }
+import ../rules/lake { Lake }
+import ../rules/paper { Layout }
+import ../rules/samples { canal, dart, five_and, made, upright_square }
 
 // The canal's banks are at y = ±1500, and the square's corners start at (±1000, ±1000).
 fn banks() -> Coast { Coast.of(canal(height: 3000).shore) }
@@ -66,10 +69,11 @@ test "a walking eel hops over the anchor" {
 type Spot = Int where -6000 <= it <= 6000
 type Move = pin(Eel) | slide(Spot, Spot) | pull(Eel, Spot, Spot) | twist(Spot, u8)
 
-test "a pinned eel never leaves the shore" (stop: Stop, moves: List<Move>) {
+test "a pinned eel never leaves the shore" (stop: Stop, layout: Layout, moves: List<Move>) {
+  is_own = each(false, true)
   shore = stop.lake().shore
   coast = Coast.of(shore)
-  var school = School(stop.formation)
+  var school = School(if is_own { Formation.of(layout) else dart() } else { stop.formation })
   for move in moves {
     moved = match move {
       :pin(eel) => school.toggling_pin(coast, eel)
@@ -101,4 +105,40 @@ test "whichever two eels are pinned first, the formation stays large enough" {
 test "a twist that isn't a number moves nothing, however the eels are pinned" {
   pins: List<Eel> = each([], [0], [0, 3], [1, 3])
   expect pinned(pins).twisted(banks(), vector(each(0.0, 1.0), 0.0) / 0.0) is none
+}
+
+test "any formation starts on the seabed, and large enough" (layout: Layout) {
+  for formation in five_and(layout) {
+    pose = School(formation).pose
+    expect Lake { ..canal(), formation }.is_large_enough(pose)
+    expect formation.corners(pose).all(it => it.x.abs() < 5000 and it.y.abs() < 5000)
+  }
+}
+
+test "two pins of any of the five stay 90 cm apart" {
+  (one, other) = (each(0..4), each(0..4))
+  expect one == other or School(each(built_in)).least_room(one, other) == 900.0
+}
+
+test "the eels on each side of a dent can be pinned as near as a small fit needs" {
+  // These two are 60 cm apart when the dart's shortest side is 170 cm.
+  school = School(dart()).toggling_pin(banks(), 1)?.toggling_pin(banks(), 3) else panic("no pins")
+  :two(anchor, _) = school.pins else panic("a pin was lost")
+  moved = school.pulled(banks(), 3, anchor.at + vector(600.0, 0.0)) else panic("it's stuck")
+  expect distance(moved.corner(1), moved.corner(3)).is_near(600.0, 2.0)
+}
+
+test "in any shape, a walking eel hops over the anchor" (layout: Layout, slider: Eel) {
+  // The first shape reaches from one corner of the paper to the other.
+  for formation in [made([(-3, -3), (3, -3), (3, 3), (-3, 2)]), Formation.of(layout) else dart()] {
+    anchor = Pin { eel: (slider + each(1..4)) % 4, at: vector(0.0, -1500.0) }
+    var school = School(formation).strung_from(banks(), anchor, slider, vector(1500.0, -1500.0))
+      else panic("no pins")
+    for _ in 0..30 {
+      :two(_, pin) = school.pins else panic("a pin was lost")
+      school = school.walked(banks(), pin, -100.0) else panic("it's stuck")
+    }
+
+    expect school.corner(slider).x < -1000.0
+  }
 }

@@ -1,6 +1,6 @@
 import ../geometry/plane { distance, vector }
 import ../lakes/voyage { Stop }
-import ../rules/samples { canal }
+import ../rules/samples { canal, dart, wedge }
 import ./school { School }
 
 test "a square's tracks are the shore turned by a quarter, and by an eighth at √2 times the size" {
@@ -19,7 +19,7 @@ test "the anchor's own spot isn't a landfall, since the square has no size there
 }
 
 test "the free eels ride their tracks" (stop: Stop, anchor: Eel, slider: Eel, milepost: u16) {
-  lake = stop.lake()
+  lake = Lake { ..stop.lake(), formation: each(stop.formation, wedge(), dart()) }
   coast = Coast.of(lake.shore)
   one = School(lake.formation).toggling_pin(coast, anchor) else panic("it wasn't pinned")
   two = one.toggling_pin(coast, slider) else panic("it wasn't pinned")

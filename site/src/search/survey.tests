@@ -3,7 +3,7 @@ import ../geometry/plane { distance, heading, vector, vector_to }
 import ../lakes/generator { generate_shore }
 import ../rules/formation { built_in }
 import ../rules/logbook { are_alike }
-import ../rules/samples { lake_of }
+import ../rules/samples { dart, lake_of, parallelogram, wedge }
 
 fn is_advertised(logbook: Logbook, pose: Pose, within: Int) -> Bool {
   formation = logbook.lake.formation
@@ -29,7 +29,7 @@ test "a square that's too small isn't advertised" {
 }
 
 test "a formation that's planted in a star of spikes is found" {
-  formation = each(built_in)
+  formation = each(built_in + [wedge(), parallelogram()])
   pose = Pose { x: 300, y: -200, step_x: 1000, step_y: 450 }
   var points = List<(Int, Int)>()
   corners = formation.corners(pose)
@@ -62,7 +62,13 @@ fn snug_poses(lake: Lake) -> List<Pose> {
 
 test "the survey misses nothing that a slow search finds" {
   set_time_limit(120s)
-  (seed, formation) = each((1, Formation.square), (2, Formation.square), (3, Formation.kite))
+  (seed, formation) = each(
+    (1, Formation.square),
+    (2, Formation.square),
+    (3, Formation.kite),
+    (4, wedge()),
+    (5, dart()),
+  )
   lake = Lake { shore: generate_shore(seed, 4), formation, reach: 15, minimum_size: 150 }
   logbook = survey(lake)
   poses = snug_poses(lake)
