@@ -1,10 +1,11 @@
 import math { tau }
 import random
 import ../geometry/plane { heading }
+import ../lakes/place { Place }
 import ../lakes/voyage { Stop }
 import ../rules/formation { Formation }
 import ../rules/naming { namings }
-import ../rules/samples { canal, upright_square }
+import ../rules/samples { canal, dart, parallelogram, upright_square, wedge }
 import ../search/survey { survey }
 
 test "every advertised fit of the voyage counts, from wherever within reach it's tried" {
@@ -134,9 +135,13 @@ test "squares along a canal are judged as the model says" (
   }
 }
 
-test "a player who edges along the voyage's fits is judged as the model says" {
+fn shapes_on_lake_6() -> List<Lake> {
+  [wedge(), parallelogram(), dart()].map(shape => Place.wild(6, shape).lake())
+}
+
+test "a player who edges along the voyage's fits, or a shape's, is judged as the model says" {
   set_time_limit(120s)
-  var logbook = survey(each(Stop.all).lake())
+  var logbook = survey(each(Stop.all.map(it => it.lake()) + shapes_on_lake_6()))
   var rng = random.new(1)
   for entry in copy logbook.entries {
     var pose = entry.pose

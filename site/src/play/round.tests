@@ -1,7 +1,9 @@
-import ../geometry/plane { vector }
+import ../geometry/placement { Placement }
+import ../geometry/plane { distance, vector }
 import ../lakes/journal { Page }
-import ../rules/formation { Pose }
+import ../rules/formation { Formation, Pose }
 import ../rules/naming { namings }
+import ../rules/samples { dart, made, parallelogram, wedge }
 import ./coach { advice }
 
 fn touch(at: Vector) -> Touch { Touch { id: 1, at, pixel: 10.0 } }
@@ -112,4 +114,51 @@ test "a saved find stays, though it's within 210 cm of another" {
   round = finished_manta(others: [pose_of(-901, 43, 1034, 997)])
   expect score(round) == (7, 7)
   expect round.reloaded(Journal {})?.logbook == round.logbook
+}
+
+// Every pose that has an eel within a centimeter of each of these corners.
+fn poses_on(formation: Formation, points: [(Int, Int)]) -> List<Pose> {
+  corners = points.map(((x, y)) => vector(F64(x), F64(y)))
+  [0, 1, 2, 3]
+    .map(i => Placement.through(formation, (0, corners[i]), (2, corners[(i + 2) % 4])))
+    .filter(it => it.corners(formation).all(eel => corners.any(at => distance(eel, at) <= 10.0)))
+    .filter_map(it => it.to_pose())
+}
+
+test "a shape and its mirror image each fit their own corners, and keep their own finds" {
+  mirrored = made([(0, 0), (-2, 0), (-1, 1), (0, 1)])
+  fits = [
+    (wedge(), mirrored, [(2602, -1629), (-2224, 3183), (-2217, -1636), (196, -4042)]),
+    (mirrored, wedge(), [(-2197, -1605), (2671, 2733), (2406, -1870), (-28, -4039)]),
+  ]
+
+  var journal = Journal {}
+  for (shape, other, corners) in fits {
+    var round = Round(Place.wild(4, shape), journal)
+    (found, total) = score(round)
+    expect found == 0 and poses_on(other, corners).is_empty()
+    expect let_go_at(edit round, poses_on(shape, corners)[0]).starts_with("You found a shape!")
+    expect score(round) == (1, total)
+    journal.write(round.place, round.logbook)
+  }
+
+  for (shape, _, _) in fits { expect score(Round(Place.wild(4, shape), journal)).0 == 1 }
+}
+
+test "a parallelogram counts once, though the eels turn half way round" {
+  var round = Round(Place.wild(6, parallelogram()), Journal {})
+  poses = poses_on(parallelogram(), [(-2820, -698), (-612, -200), (243, 1153), (-1965, 655)])
+  (first, total) = (each(0, 1), score(round).1)
+  expect let_go_at(edit round, poses[first]).starts_with("You found a shape!")
+  expect let_go_at(edit round, poses[1 - first]).starts_with("You've already found this shape.")
+  expect score(round) == (1, total)
+  expect score(Round(Place.wild(4, parallelogram()), Journal {})) == (0, 0)
+}
+
+test "a dart counts, though two eels that share no side are nearer than the minimum" {
+  var round = Round(Place.wild(6, dart()), Journal {})
+  pose = poses_on(dart(), [(-694, -336), (1892, 2350), (-1582, 3704), (882, 2128)])[0]
+  expect let_go_at(edit round, pose).starts_with("You found a shape!")
+  expect 292 <= round.logbook.lake.size_in_centimeters(pose) <= 294
+  expect distance(round.school.corner(1), round.school.corner(3)).is_near(1030.0, 10.0)
 }

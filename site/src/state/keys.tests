@@ -8,6 +8,7 @@ import ../play/school { School }
 import ../player {
   answers, caption, carry, carry_to, color_at, drag, eels_at, gaps, open_game, start, tally,
 }
+import ../rules/samples { dart, parallelogram, wedge }
 
 with test_tabs
 
@@ -148,8 +149,9 @@ fn steer(edit school: School, moved: fn(School) -> List<School?>, miss: fn(Schoo
   }
 }
 
-test "the keys' steps are fine enough to reach every fit of the voyage" {
-  chart = Place.stop(each(Stop.all)).chart()
+test "the keys' steps are fine enough to reach every fit of the voyage, and of some shapes" {
+  shapes = [wedge(), parallelogram(), dart()].map(shape => Place.wild(6, shape))
+  chart = each(Stop.all.map(stop => Place.stop(stop)) + shapes).chart()
   (formation, coast) = (chart.lake.formation, Coast.of(chart.lake.shore))
   turns = [heading(step_angle), heading(-step_angle)]
   growths = [vector(step_growth, 0.0), vector(1.0 / step_growth, 0.0)]
@@ -158,13 +160,17 @@ test "the keys' steps are fine enough to reach every fit of the voyage" {
   for entry in chart.entries {
     goal = School { formation, pose: entry.pose }.placement()
     var school = School(formation)
-    for twists in [turns, growths] {
-      steer(
-        edit school,
-        it => twists.map(twist => it.twisted(coast, twist)),
-        it => distance(it.placement().step, goal.step),
-      )
-    }
+    steer(
+      edit school,
+      it => turns.map(twist => it.twisted(coast, twist)),
+      it => distance(it.placement().step.normalize_or_zero(), goal.step.normalize_or_zero()),
+    )
+
+    steer(
+      edit school,
+      it => growths.map(twist => it.twisted(coast, twist)),
+      it => distance(it.placement().step, goal.step),
+    )
 
     steer(
       edit school,
