@@ -348,7 +348,7 @@ dialog.atlas {
   border-color: var(--shore);
 }
 
-.cards a svg {
+.cards a > svg {
   width: 7.25rem;
   height: 7.25rem;
 }
@@ -366,6 +366,9 @@ dialog.atlas {
 }
 
 .cards small {
+  display: flex;
+  align-items: center;
+  gap: 0.3rem;
   color: var(--mist);
 }
 

@@ -101,3 +101,10 @@ pub fn save_finds(tab: BrowserTab, place: Place, finds: List<Pose>) {
   journal.pages[place.code()] = Page { finds, is_complete: true }
   tab.store(:local, "journal", json.encode(journal))
 }
+
+// The outlines of the player's own shapes, as the buttons beside the lake draw them.
+pub fn offered(tab: BrowserTab) -> List<Text> {
+  List.filled_by(tab.count(css("[aria-label='Your formations'] button")), i => {
+    tab.attribute(css(".own-tools [aria-label='Shape {i + 1}'] polygon"), "points") else ""
+  })
+}

@@ -61,6 +61,13 @@ fn made_up_name(number: Int) -> Text {
   "{moods[number % moods.size]} {basins[number % basins.size]}"
 }
 
+pub fn Place.formation(self) -> Formation {
+  match self {
+    :stop(stop) => stop.formation
+    :wild(_, formation) | :drawn(_, formation) => formation
+  }
+}
+
 // The same shore, for another formation. A stop of the voyage keeps its own.
 pub fn Place.for_formation(self, formation: Formation) -> Place {
   match self {

@@ -1,7 +1,9 @@
-// The journal, as it's kept in the browser's storage.
+// The journal and the player's own shapes, as they're kept in the browser's storage.
 import storage
 import ../lakes/journal { Journal, Page }
 import ../lakes/place { Place }
+import ../lakes/shelf { read_shelf, shelved }
+import ../rules/formation { Formation }
 import ../rules/logbook { Logbook }
 
 live slot = storage.slot("journal", Journal {}, on.outside_change: @outside_changes += 1)
@@ -23,3 +25,13 @@ pub fn keep(place: Place) {
 }
 
 pub fn forget(place: Place) { @slot.change(it => it.tear_out(place)) }
+
+live shape_codes = storage.slot("shapes", List<Text>())
+
+// These are offered after the five, newest first.
+pub live shapes = read_shelf(@shape_codes.value)
+
+pub fn keep_formation(formation: Formation) {
+  if formation is not :own(_) or @shapes.has(formation) { return }
+  @shape_codes.change(codes => codes = shelved(read_shelf(codes), formation).map(it => it.code()))
+}

@@ -22,6 +22,7 @@ task keep_address {
 
   @fallback = @destination
   saves.remember_visit(@fallback)
+  saves.keep_formation(@fallback.formation())
   if @code != @fallback.code() { router.replace(address_of(@fallback)) }
 }
 

@@ -1,11 +1,15 @@
 import test_tabs { BrowserTab, css, wait }
+import ../geometry/coast { Coast }
 import ../geometry/placement { Placement }
 import ../geometry/plane { vector }
+import ../lakes/place { Place }
+import ../lakes/sketch { Sketch }
 import ../lakes/voyage { Stop }
 import ../player {
-  answers, caption, carry, eels_at, open_game, play, point_at, save_finds, start, tally,
+  answers, caption, carry, eels_at, offered, open_game, play, point_at, save_finds, start, tally,
 }
 import ../rules/formation { Pose }
+import ../rules/samples { dart, wedge }
 import ../search/survey { survey }
 
 with test_tabs
@@ -116,4 +120,46 @@ test "a find that was saved before fits had to be 210 cm apart still counts" {
   expect tally(tab) == "Found 7 of 7 kites"
   tab.reload()
   expect tally(tab) == "Found 7 of 7 kites"
+}
+
+// These are the shapes' pegs at three units a step, moved to the middle of the icon.
+const dart_icon = "-4,-8 -4,4 8,4 -7,7"
+const wedge_icon = "-5,-9 4,-9 4,9 -5,0"
+
+fn dart_lakes() -> List<Place> {
+  sketch = Sketch.from_stroke(Coast.of(Stop.sisters.lake().shore).points)
+  [Place.wild(6, dart()), Place.wild(64, dart()), Place.drawn(sketch, dart())]
+}
+
+test "a link gives a friend the same shore, shape and total, and the shape is then offered" {
+  set_time_limit(120s)
+  place = each(dart_lakes())
+  tab = open_game("/?lake={place.code()}")
+  expect title(tab)[1] == place.title() and tab.address() == "/?lake={place.code()}"
+  expect tally(tab) == "Found 0 of {place.chart().entries.size} shapes"
+  expect offered(tab) == [dart_icon] and tab.attribute("Shape 1", "aria-pressed") == "true"
+  tab.click("Kite")
+  tab.reload()
+  tab.click("Shape 1")
+  expect tab.address() == "/?lake={place.code()}"
+}
+
+test "a link to a shape that has lost its last character says so, and adds no formation" {
+  set_time_limit(120s)
+  link = each(dart_lakes()).code()
+  tab = open_game("/?lake={link.first_bytes(link.size - 1)}")
+  expect tab.has_text(css(".toast"), "That link doesn't lead to a lake.")
+  tab.visit("/?lake=wild.square.4")
+  expect offered(tab).is_empty()
+}
+
+test "a link that lays a shape out in another way leads to its one address" {
+  tab = open_game("/?lake=wild.shape.4.33534434")
+  expect tab.address() == "/?lake={Place.wild(4, wedge()).code()}" and offered(tab) == [wedge_icon]
+}
+
+test "two tabs share their shapes" {
+  one = open_game("/?lake={Place.wild(4, wedge()).code()}")
+  other = open_game("/?lake={Place.wild(6, dart()).code()}")
+  expect offered(one) == [dart_icon, wedge_icon] and offered(other) == [dart_icon, wedge_icon]
 }

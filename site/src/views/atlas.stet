@@ -28,6 +28,11 @@ pub view Atlas(on.close) {
     }
   }
 
+  fn go_wild(formation: Formation) {
+    travel.go_wild(formation)
+    on.close()
+  }
+
   <dialog.Dialog class="atlas" aria-label="Lakes" on.close={on.close()}>
     <DialogHeader title="Lakes" on.close={on.close()}/>
     <h3>"The voyage"</h3>
@@ -37,14 +42,12 @@ pub view Atlas(on.close) {
     <h3>"A new wild lake"</h3>
     <div class="row">
       for formation in built_in key formation {
-        <button
-          on.click={
-            travel.go_wild(formation)
-            on.close()
-          }
-        >
+        <button on.click={go_wild(formation)}>
           <FormationIcon formation={formation}/>{formation.title()}
         </button>
+      }
+      for i, shape in saves.shapes key shape {
+        <button on.click={go_wild(shape)}><FormationIcon formation={shape}/>"Shape {i + 1}"</button>
       }
     </div>
     if not @own_places.is_empty() {
@@ -78,7 +81,10 @@ view Card(place: Place, on.open) {
         }
       </svg>
       <b>{place.title()}</b>
-      <small>"{@lake.formation.title()} · {progress(@finds.found_count(), @is_complete)}"</small>
+      <small>
+        if @is_own { <FormationIcon formation={@lake.formation}/> }
+        "{@lake.formation.title()} · {progress(@finds.found_count(), @is_complete)}"
+      </small>
     </a>
     if @is_own or @finds.found_count() > 0 {
       <button

@@ -8,6 +8,7 @@ import ../state/chimes
 import ../state/drawing
 import ../state/game
 import ../state/keys
+import ../state/saves
 import ../state/travel
 import ./crew_list { CrewList }
 import ./parts { FormationIcon }
@@ -71,14 +72,7 @@ view OwnLakeTools() {
   <div class="own-tools">
     <div class="segmented" role="group" aria-label="Formation">
       for formation in built_in key formation {
-        <button
-          aria-label={formation.title()}
-          data-tip={formation.title()}
-          aria-pressed={formation == game.school.formation}
-          on.click={travel.go_to(game.place.for_formation(formation))}
-        >
-          <FormationIcon formation={formation}/>
-        </button>
+        <FormationButton formation={formation} label={formation.title()}/>
       }
     </div>
     <button
@@ -89,7 +83,25 @@ view OwnLakeTools() {
     >
       <Icon name={icons.link}/>
     </button>
+    if not saves.shapes.is_empty() {
+      <div class="segmented" role="group" aria-label="Your formations">
+        for i, shape in saves.shapes key shape {
+          <FormationButton formation={shape} label="Shape {i + 1}"/>
+        }
+      </div>
+    }
   </div>
+}
+
+view FormationButton(formation: Formation, label: Str) {
+  <button
+    aria-label={label}
+    data-tip={label}
+    aria-pressed={formation == game.school.formation}
+    on.click={travel.go_to(game.place.for_formation(formation))}
+  >
+    <FormationIcon formation={formation}/>
+  </button>
 }
 
 action copy_link() {
