@@ -1,4 +1,5 @@
 // The journal and the player's own shapes, as they're kept in the browser's storage.
+import json { Json }
 import storage
 import ../lakes/journal { Journal, Page }
 import ../lakes/place { Place }
@@ -26,12 +27,17 @@ pub fn keep(place: Place) {
 
 pub fn forget(place: Place) { @slot.change(it => it.tear_out(place)) }
 
-live shape_codes = storage.slot("shapes", List<Text>())
+data SavedShapes { codes: List<Text> = [] }
+SavedShapes is Json
+
+live shelf = storage.slot("shapes", SavedShapes {})
 
 // These are offered after the five, newest first.
-pub live shapes = read_shelf(@shape_codes.value)
+pub live shapes = read_shelf(@shelf.value.codes)
 
 pub fn keep_formation(formation: Formation) {
   if formation is not :own(_) or @shapes.has(formation) { return }
-  @shape_codes.change(codes => codes = shelved(read_shelf(codes), formation).map(it => it.code()))
+  @shelf.change(
+    it => it.codes = shelved(read_shelf(it.codes), formation).map(shape => shape.code())
+  )
 }
