@@ -138,6 +138,10 @@ body {
   gap: 0.5rem;
 }
 
+.own-tools .make {
+  flex: auto;
+}
+
 .crew {
   display: grid;
   gap: 2px;
@@ -274,7 +278,7 @@ body {
   gap: 0.5rem;
 }
 
-.panel footer {
+.panel > footer {
   display: flex;
   gap: 0.25rem;
   margin-top: auto;
@@ -381,6 +385,127 @@ dialog.atlas {
   inset: 0.25rem 0.25rem auto auto;
 }
 
+/* The paper */
+
+dialog.maker {
+  --paper: min(27rem, 100dvh - 9rem, 50vw);
+  display: grid;
+  grid-template: auto 1fr auto / var(--paper) minmax(0, 1fr);
+  gap: 0.75rem 1.5rem;
+  width: min(var(--paper) + 23rem, 100vw - 2rem);
+  max-width: none;
+}
+
+.maker > * {
+  margin: 0;
+}
+
+.maker .dialog-header {
+  grid-column: 1 / -1;
+}
+
+.paper {
+  grid-row: span 2;
+  width: var(--paper);
+  height: var(--paper);
+  background: radial-gradient(#12314a, var(--abyss) 85%);
+  border-radius: var(--radius);
+  box-shadow: 0 0 0 1px var(--line);
+  cursor: pointer;
+  touch-action: none;
+  user-select: none;
+}
+
+.paper line {
+  stroke: var(--line);
+  stroke-width: 2;
+}
+
+.paper .point {
+  fill: var(--mist);
+}
+
+.paper .outline {
+  fill: rgb(190 245 240 / 0.12);
+  stroke: var(--shore);
+  stroke-width: 3;
+  stroke-linejoin: round;
+}
+
+.paper.refused .outline {
+  fill: rgb(255 120 120 / 0.1);
+  stroke: #ff9a9a;
+  stroke-dasharray: 10;
+}
+
+.paper .eel {
+  fill: var(--eel);
+  cursor: grab;
+}
+
+.paper .ring {
+  fill-opacity: 0.1;
+  stroke: var(--eel);
+  stroke-opacity: 0.5;
+  stroke-width: 2;
+}
+
+.paper .chosen .ring {
+  fill-opacity: 0.25;
+  stroke: white;
+  stroke-opacity: 1;
+  stroke-width: 4;
+}
+
+.maker .notes {
+  display: grid;
+  align-content: start;
+  gap: 0.75rem;
+}
+
+.maker .notes > * {
+  margin: 0;
+}
+
+.maker [role="status"] {
+  color: var(--shore);
+  font-weight: 600;
+}
+
+.maker .refused {
+  color: #ff9a9a;
+}
+
+.maker .eels {
+  display: grid;
+  grid-template-columns: repeat(4, minmax(0, 1fr));
+  gap: 0.35rem;
+}
+
+.maker .eels button {
+  flex-direction: column;
+  gap: 0;
+  height: auto;
+  padding: 0.3rem 0;
+  color: var(--eel);
+  font-variant-numeric: tabular-nums;
+}
+
+.maker .eels [aria-pressed="true"] {
+  color: var(--abyss);
+  background: var(--eel);
+}
+
+.maker .eels small {
+  color: inherit;
+}
+
+.maker footer {
+  display: flex;
+  justify-content: end;
+  gap: 0.5rem;
+}
+
 /* On a phone, the title goes above the lake and the rest of the panel below it. */
 @media (max-width: 760px) and (orientation: portrait) {
   .game {
@@ -408,7 +533,7 @@ dialog.atlas {
   }
 
   .panel > *,
-  .panel footer {
+  .panel > footer {
     order: 2;
     margin: 0 1rem 1rem;
   }
@@ -431,5 +556,13 @@ dialog.atlas {
 
   .panel .buttons {
     order: 1;
+  }
+
+  dialog.maker {
+    --paper: min(27rem, 100vw - 4rem);
+    grid-template: none / minmax(0, 1fr);
+    justify-items: stretch;
+    width: calc(var(--paper) + 2rem + 2px);
+    padding: 1rem;
   }
 }

@@ -9,6 +9,7 @@ import ../rules/logbook { Logbook }
 import ../state/game
 import ../state/saves
 import ../state/travel
+import ./maker { MakeButton }
 import ./parts { DialogHeader, FormationIcon }
 
 var charts = Charts()
@@ -49,6 +50,7 @@ pub view Atlas(on.close) {
       for i, shape in saves.shapes key shape {
         <button on.click={go_wild(shape)}><FormationIcon formation={shape}/>"Shape {i + 1}"</button>
       }
+      <MakeButton on.use={go_wild(value)}/>
     </div>
     if not @own_places.is_empty() {
       <h3>"Your lakes"</h3>

@@ -11,6 +11,7 @@ import ../state/keys
 import ../state/saves
 import ../state/travel
 import ./crew_list { CrewList }
+import ./maker { MakeButton }
 import ./parts { FormationIcon }
 import ./tally { Limits, Tally }
 
@@ -90,6 +91,7 @@ view OwnLakeTools() {
         }
       </div>
     }
+    <MakeButton on.use={travel.go_to(game.place.for_formation(value))}/>
   </div>
 }
 
