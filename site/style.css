@@ -388,9 +388,9 @@ dialog.atlas {
 /* The paper */
 
 dialog.maker {
-  --paper: min(27rem, 100dvh - 9rem, 50vw);
+  --paper: min(30rem, 100dvh - 9rem, 45vw);
   display: grid;
-  grid-template: auto 1fr auto / var(--paper) minmax(0, 1fr);
+  grid-template: auto auto 1fr auto / var(--paper) minmax(0, 1fr);
   gap: 0.75rem 1.5rem;
   width: min(var(--paper) + 23rem, 100vw - 2rem);
   max-width: none;
@@ -405,7 +405,7 @@ dialog.maker {
 }
 
 .paper {
-  grid-row: span 2;
+  grid-row: span 3;
   width: var(--paper);
   height: var(--paper);
   background: radial-gradient(#12314a, var(--abyss) 85%);
@@ -467,9 +467,12 @@ dialog.maker {
   margin: 0;
 }
 
+/* It keeps to one line, so that the paper doesn't jump under a drag when the words change. */
 .maker [role="status"] {
   color: var(--shore);
+  font-size: min(1rem, 4.4vw);
   font-weight: 600;
+  white-space: nowrap;
 }
 
 .maker .refused {
@@ -500,10 +503,39 @@ dialog.maker {
   color: inherit;
 }
 
+.maker .shortcuts {
+  gap: 0.15rem 1rem;
+  font-size: 0.85rem;
+}
+
+@media (any-hover: none) and (any-pointer: coarse) {
+  .maker .shortcuts {
+    display: none;
+  }
+}
+
 .maker footer {
   display: flex;
   justify-content: end;
+  align-items: end;
   gap: 0.5rem;
+}
+
+/* Where there's little room, the tips go last, so that the paper and its buttons are all in view. */
+@media (max-height: 640px), (max-width: 760px) and (orientation: portrait) {
+  dialog.maker {
+    gap: 0.6rem 1rem;
+    padding: 1rem;
+  }
+
+  .paper {
+    grid-row: span 2;
+  }
+
+  .maker .tips {
+    order: 1;
+    grid-column: 1 / -1;
+  }
 }
 
 /* On a phone, the title goes above the lake and the rest of the panel below it. */
@@ -561,8 +593,6 @@ dialog.maker {
   dialog.maker {
     --paper: min(27rem, 100vw - 4rem);
     grid-template: none / minmax(0, 1fr);
-    justify-items: stretch;
     width: calc(var(--paper) + 2rem + 2px);
-    padding: 1rem;
   }
 }

@@ -1,7 +1,7 @@
 // The eels on the paper, while a player lays out a formation.
 import ../geometry/plane { Vector }
 import ../rules/formation { Eel }
-import ../rules/paper { Layout, Peg, peg }
+import ../rules/paper { Layout, Peg, Steps, peg }
 
 pub type Draft {
   pub readonly layout: Layout,
@@ -33,6 +33,14 @@ pub fn Draft.lift(edit self, id: Int) {
 
 pub fn Draft.choose(edit self, eel: Eel) {
   if @pointer is none { @chosen = eel }
+}
+
+// Moves the chosen eel by a step, unless that's off the paper or it's being dragged.
+pub fn Draft.nudge(edit self, right: Int, down: Int) {
+  if @pointer is not none { return }
+  along = Steps.of(@layout[@chosen].along + right) else return
+  across = Steps.of(@layout[@chosen].across + down) else return
+  @layout[@chosen] = peg(along, across)
 }
 
 fn nearest_point(at: Vector) -> Peg {

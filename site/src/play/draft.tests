@@ -48,3 +48,11 @@ test "a second finger has no part in a drag" {
   draft.move(1, vector(2.0, 2.0))
   expect draft.layout == laid([(-1, -1), (1, -1), (2, 2), (-1, 1)])
 }
+
+test "the arrows move the chosen eel over the others, and stop at the paper's edge" {
+  var draft = square()
+  draft.choose(3)
+  for _ in 0..9 { draft.nudge(1, 0) }
+  draft.nudge(0, -1)
+  expect draft.layout == laid([(-1, -1), (1, -1), (1, 1), (3, 0)])
+}

@@ -42,6 +42,17 @@ pub view Help(on.close) {
           "A lake's total is the number of fits that the page has found and checked. There may be "
           "others, and they count too."
         </p>
+        <h3>"A formation of your own"</h3>
+        <p>
+          <b>"Make a formation"</b>", in Lakes or beside a wild or drawn lake, opens squared paper. "
+          "Drag each eel to a point, or choose one with 1 to 4 and move it with the arrows. The "
+          "sides may have a dent, but they can't cross, and the shape can't be too long and thin."
+        </p>
+        <p>
+          "Only the outline matters, so turning or resizing it gives the same formation. The eels "
+          "never flip over, so a mirror image may be another. Your newest five are kept, and a "
+          "lake's link carries its formation to a friend."
+        </p>
       </section>
       <section>
         <h3>"Keys"</h3>

@@ -2,6 +2,7 @@
 import icons { Icon }
 import math { tau }
 import widgets/dialog
+import widgets/shortcuts { Command }
 import ../geometry/plane { Vector, distance, heading, vector }
 import ../play/crew { crew }
 import ../play/draft { Draft }
@@ -29,8 +30,25 @@ pub view MakeButton(on.use: Formation) {
   }
 }
 
+type Key = choose(Eel) | arrow(right: Int, down: Int) | use_it
+
+fn commands() -> List<Command<Key>> {
+  [
+    Command { id: :choose(0), label: "Choose Coral", keys: "1" },
+    Command { id: :choose(1), label: "Choose Fern", keys: "2" },
+    Command { id: :choose(2), label: "Choose Sky", keys: "3" },
+    Command { id: :choose(3), label: "Choose Iris", keys: "4" },
+    Command { id: :arrow(-1, 0), label: "Move left", keys: "left" },
+    Command { id: :arrow(1, 0), label: "Move right", keys: "right" },
+    Command { id: :arrow(0, -1), label: "Move up", keys: "up" },
+    Command { id: :arrow(0, 1), label: "Move down", keys: "down" },
+    Command { id: :use_it, label: "Use the formation", keys: "u" },
+  ]
+}
+
 view Maker(on.use: Formation, on.close) {
   var draft = Draft(pegs(game.school.formation))
+  var listener = shortcuts.Listener()
   live layout = @draft.layout
   live made = Formation.of(@layout)
 
@@ -38,7 +56,21 @@ view Maker(on.use: Formation, on.close) {
     if @made is some(formation) { on.use(formation) }
   }
 
-  <dialog.Dialog class="maker" aria-label="Make a formation" on.close={on.close()}>
+  fn press(event: KeyEvent) {
+    key = @listener.press(event, commands()) else return
+    match key {
+      :choose(eel) => @draft.choose(eel)
+      :arrow(right, down) => @draft.nudge(right, down)
+      :use_it => use_it()
+    }
+  }
+
+  <dialog.Dialog
+    class="maker"
+    aria-label="Make a formation"
+    on.close={on.close()}
+    on.keydown={press(event)}
+  >
     <DialogHeader title="Make a formation" on.close={on.close()}/>
     <svg
       class="paper"
@@ -67,6 +99,7 @@ view Maker(on.use: Formation, on.close) {
           <button
             style.--eel="rgb({crew[eel].ink})"
             aria-pressed={eel == @draft.chosen}
+            autofocus={eel == @draft.chosen}
             on.click={@draft.choose(eel)}
           >
             <span>{crew[eel].name}</span>
@@ -74,7 +107,10 @@ view Maker(on.use: Formation, on.close) {
           </button>
         }
       </div>
+    </div>
+    <div class="notes tips">
       <p class="muted">"Drag each eel to a point. Or tap an eel, and then a point."</p>
+      <shortcuts.Sheet commands={commands()}/>
     </div>
     <footer>
       <button on.click={on.close()}>"Cancel"</button>

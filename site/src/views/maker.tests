@@ -173,3 +173,90 @@ test "the voyage offers the paper only in Lakes, where it opens a new wild lake"
   tab.click(css(".atlas button", showing: "Shape 1"))
   expect tab.address() != "/?lake={place.code()}" and tab.address().ends_with(wedge().code())
 }
+
+fn press_times(tab: BrowserTab, key: Str, times: Int) {
+  for _ in 0..times { tab.press(key) }
+}
+
+// Uses no pointer, from opening the paper to closing it.
+fn make_by_keys(tab: BrowserTab, points: Points) {
+  tab.press_in("Make a formation", "enter")
+  for eel, (x, y) in drawn(tab) {
+    tab.press("{eel + 1}")
+    (right, down) = (points[eel].0 - x, points[eel].1 - y)
+    press_times(tab, if right > 0 { "right" } else { "left" }, right.abs())
+    press_times(tab, if down > 0 { "down" } else { "up" }, down.abs())
+  }
+
+  expect drawn(tab) == points
+  tab.press("u")
+}
+
+test "a sixth shape pushes out the oldest, whose lake and find stay under Your lakes" {
+  set_time_limit(300s)
+  tab = open_game(lake_4)
+  make(tab, wedge_points)
+  play_on(tab, wedge(), wedge_fit)
+  (link, outline) = (tab.address(), offered(tab)[0])
+  var newest_first = List<Text>()
+  for x in [-3, -2, -1, 1, 2] {
+    points: Points = [(0, -3), (3, 0), (x, 3), (-3, -1)]
+    if x == 1 { make_by_keys(tab, points) } else { make(tab, points) }
+    expect tab.address() == "/?lake={Place.wild(4, made(points)).code()}"
+    newest_first.insert(
+      0,
+      tab.attribute(css("[aria-pressed=true] .formation polygon"), "points") else "",
+    )
+  }
+
+  tab.reload()
+  expect offered(tab) == newest_first and not newest_first.has(outline)
+  tab.click("Lakes")
+  expect tab.texts(css(".atlas .row > button"))[4..]
+    == ["Kite", "Shape 1", "Shape 2", "Shape 3", "Shape 4", "Shape 5", "Make a formation"]
+  expect tab.texts(css(".cards small"))[9..] == ["Shape · 1 found"]
+  expect tab.attribute(css(".cards .formation polygon"), "points") == outline
+  tab.click(css(".cards a", showing: "Shape · 1 found"))
+  expect tab.address() == link and tally(tab) == "Found 1 of 2 shapes"
+  expect offered(tab) == [outline] + newest_first[..4]
+}
+
+test "the paper's keys leave the lake's eels alone, and can't use a layout that's refused" {
+  tab = open_game(lake_4)
+  before = tab.screen()
+  tab.press_in("Make a formation", "enter")
+  for key in ["2", "left", "left", "w", "h", "u"] { tab.press(key) }
+  expect paper_says(tab) == "Each eel needs a point of its own."
+  expect tab.is_focused(css(".eels button", showing: "Fern"))
+  tab.press("escape")
+  expect tab.screen() == before and tab.is_focused("Make a formation")
+}
+
+test "the paper and its buttons fit a touch screen, and a finger can make a shape" {
+  set_time_limit(240s)
+  (width, height) = each((320, 568), (568, 320), (768, 1024))
+  tab = open_blank_tab()
+  tab.add_touch_screen()
+  tab.set_frame_rate(4)
+  tab.resize(width, height)
+  tab.visit(lake_4)
+  tab.tap("Make a formation")
+  wait(1s)
+  for target in [css(".paper"), css(".maker [role=status]"), css(".maker footer")] {
+    box = tab.bounding_box(target)
+    expect box.x >= 0.0 and box.x + box.width <= F64(width)
+    expect box.y >= 0.0 and box.y + box.height <= F64(height)
+  }
+
+  tab.finger_down(css(".paper"), 100.0, 100.0)
+  paper = tab.bounding_box(css(".paper"))
+  tab.finger_move(css(".paper"), -100.0, 100.0)
+  expect paper_says(tab) == "Each eel needs a point of its own."
+  expect tab.bounding_box(css(".paper")) == paper
+  expect not tab.overflows_horizontally(css(".maker, .maker .notes"))
+  tab.finger_move(css(".paper"), 290.0, 220.0)
+  tab.finger_up()
+  expect drawn(tab) == [(-1, -1), (1, -1), (3, 2), (-1, 1)]
+  tab.tap("Use it")
+  expect offered(tab).size == 1 and not tab.overflows_horizontally(css("html, .panel > *"))
+}
