@@ -80,8 +80,19 @@ pub fn Place.for_formation(self, formation: Formation) -> Place {
 // The first wild lake from this seed on in which a survey finds a few fits. Some shapes fit few
 // shores, so for a player's own it's the twentieth if none before that will do.
 pub fn good_wild_place(first_seed: u32, formation: Formation) -> Place {
+  claim result is :wild(seed, held)
+    and held == formation
+    and if formation is :own(_) {
+      seed -% first_seed < 20
+        and (seed -% first_seed == 19 or 1 <= result.chart().entries.size <= 8)
+    } else {
+      1 <= result.chart().entries.size <= 8
+    }
+
   var seed = first_seed
   loop {
+    invariant formation is not :own(_) or seed -% first_seed < most_wild_tries
+
     place = Place.wild(seed, formation)
     if formation is :own(_) and seed -% first_seed == most_wild_tries - 1 { return place }
     if 1 <= place.chart().entries.size <= most_wild_fits { return place }
@@ -89,17 +100,48 @@ pub fn good_wild_place(first_seed: u32, formation: Formation) -> Place {
   }
 }
 
-// A shape's layout comes last, so that a link that was cut short can't pass for another lake.
 pub fn Place.code(self) -> Text {
   match self {
     :stop(stop) => stop.name
-    :wild(seed, formation) => "wild.{formation.name()}.{seed}{ending(formation)}"
-    :drawn(sketch, formation) => "drawn.{formation.name()}.{sketch.code()}{ending(formation)}"
+    :wild(seed, formation) => open_sea_code("wild", "{seed}", formation)
+    :drawn(sketch, formation) => open_sea_code("drawn", sketch.code(), formation)
   }
 }
 
-fn ending(formation: Formation) -> Text {
-  if formation is :own(_) { ".{formation.code()}" } else { "" }
+// A shape's layout comes last, so that a link that was cut short can't pass for another lake.
+fn open_sea_code(kind: Str, shore: Str, formation: Formation) -> Text {
+  start = "{kind}.{formation.name()}.{shore}"
+  if formation is :own(_) { "{start}.{formation.code()}" } else { start }
+}
+
+// A lake's link and its page of the journal go by its code, so two formations share neither.
+pub proof fn formations_never_share_a_code(place: Place, one: Formation, other: Formation) {
+  require place is not :stop(_) and one != other
+  claim if place.for_formation(one).code() returns first
+      and place.for_formation(other).code() returns second {
+    first != second
+  }
+
+  if place is :wild(seed, _) { open_sea_codes_differ("wild", "{seed}", one, other) }
+  if place is :drawn(sketch, _) and sketch.code() returns shore {
+    open_sea_codes_differ("drawn", shore, one, other)
+  }
+}
+
+proof fn open_sea_codes_differ(kind: Str, shore: Str, one: Formation, other: Formation) {
+  require one != other
+  claim open_sea_code(kind, shore, one) != open_sea_code(kind, shore, other)
+
+  (first, second) = (open_sea_code(kind, shore, one), open_sea_code(kind, shore, other))
+  if one is :own(_) and other is :own(_) {
+    prove one.code() != other.code()
+    prove first[first.size - 8..] == one.code() and second[second.size - 8..] == other.code()
+  } else {
+    prove first.size != second.size or first[kind.size + 1] != second[kind.size + 1] by {
+      cases one
+      cases other
+    }
+  }
 }
 
 pub fn Place.from_code(code: Str) -> Place? {

@@ -127,11 +127,26 @@ pub proof fn spent_for_good(earlier: Logbook, later: Logbook, pose: Pose, rename
   require is_renaming(earlier.lake.formation, pose, renamed)
   claim is_spent(later, renamed)
 
-  closest.only_a_find_comes_closer(earlier, later, pose)
   naming.renamings_fit_alike(later.lake, pose, renamed)
-  naming.renamings_have_one_usual_naming(later.lake.formation, pose, renamed)
   renaming_is_no_new_find(later, pose, renamed)
   closest.renamings_have_one_closest(later, pose, renamed)
+  stays_spent(earlier, later, pose)
+  renamings_settle_alike(later.lake, pose, renamed)
+}
+
+proof fn stays_spent(earlier: Logbook, later: Logbook, pose: Pose) {
+  require is_spent(earlier, pose) and later.follows(earlier)
+  claim is_spent(later, pose)
+
+  closest.only_a_find_comes_closer(earlier, later, pose)
+}
+
+proof fn renamings_settle_alike(lake: Lake, pose: Pose, renamed: Pose) {
+  require is_renaming(lake.formation, pose, renamed)
+  claim settled(lake, renamed) == settled(lake, pose)
+    or (settled(lake, renamed) == renamed and settled(lake, pose) == pose)
+
+  naming.renamings_have_one_usual_naming(lake.formation, pose, renamed)
 }
 
 // The same rule, as a player would meet it. Only its proof calls for this function.

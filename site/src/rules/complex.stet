@@ -17,8 +17,13 @@ pub fn Complex.over(self, other: Complex) -> Complex? {
   if quotient.times(other) == self { quotient } else { none }
 }
 
+// Nothing on the paper or the seabed is larger, and products of these fit an Int.
+pub spec fn is_modest(number: Complex) -> Bool {
+  number.x.abs() <= 100_000 and number.y.abs() <= 100_000
+}
+
 pub proof fn dividing_undoes_multiplying(one: Complex, other: Complex) {
-  require not other.is_zero()
+  require is_modest(one) and is_modest(other) and not other.is_zero()
   claim one.times(other).over(other) == one
 
   (whole, size) = (one.times(other), other.x * other.x + other.y * other.y)
@@ -36,6 +41,12 @@ pub proof fn ratios_carry_over(
   e: Complex,
   f: Complex,
 ) {
+  require is_modest(a)
+    and is_modest(b)
+    and is_modest(c)
+    and is_modest(d)
+    and is_modest(e)
+    and is_modest(f)
   require a.times(d) == b.times(c) and c.times(f) == d.times(e) and not d.is_zero()
   claim a.times(f) == b.times(e)
 
@@ -49,7 +60,7 @@ pub proof fn ratios_carry_over(
   only_zero_gives_zero(x, y, d.x, d.y)
 }
 
-pub proof fn only_zero_gives_zero(x: Int, y: Int, u: Int, v: Int) {
+proof fn only_zero_gives_zero(x: Int, y: Int, u: Int, v: Int) {
   require x * u - y * v == 0 and x * v + y * u == 0 and (u != 0 or v != 0)
   claim x == 0 and y == 0
 

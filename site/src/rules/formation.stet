@@ -4,7 +4,7 @@ import ./complex { Complex }
 import ./outline { is_usual, usual_layout }
 import ./paper { Layout, Peg, fault_in, peg }
 import ./point { Point }
-import ./sameness { is_same_outline, way }
+import ./sameness { Order, is_same_outline, is_same_triangle, is_similar, reordered, way }
 
 pub type Formation = square | rectangle | diamond | trapezoid | kite | own(Shape)
 
@@ -27,9 +27,76 @@ pub fn Formation.of(layout: Layout) -> Formation? {
   claim if result is some(formation) { is_same_outline(layout, pegs(formation)) }
 
   if fault_in(layout) is not none { return none }
+  if built_in.first_where(it => is_same_outline(layout, pegs(it))) is some(known) { return known }
   usual = usual_layout(layout)
-  built_in.first_where(known => is_same_outline(usual, pegs(known)))
-    else :own(Shape { layout: usual })
+  prove every known in built_in {
+    if is_same_outline(usual, pegs(known)) { is_same_outline(layout, pegs(known)) }
+  } by {
+    sameness.sameness_carries_over(layout, usual, pegs(known))
+  }
+
+  :own(Shape { layout: usual })
+}
+
+// However two outlines were laid on the paper, they make one formation just if they're the same.
+pub proof fn one_outline_is_one_formation(
+  one: Layout,
+  other: Layout,
+  first: Formation,
+  second: Formation,
+) {
+  require Formation.of(one) == first and Formation.of(other) == second
+  claim (first == second) == is_same_outline(one, other)
+
+  the_paper_allows(first)
+  sameness.sameness_goes_both_ways(one, pegs(first))
+  sameness.sameness_goes_both_ways(other, pegs(second))
+  if first == second {
+    sameness.sameness_carries_over(one, pegs(first), other)
+  } else if is_same_outline(one, other) {
+    sameness.sameness_carries_over(one, other, pegs(second))
+    sameness.sameness_carries_over(pegs(first), one, pegs(second))
+    formations_differ_in_outline(first, second)
+  }
+}
+
+pub proof fn the_paper_allows(formation: Formation) {
+  claim fault_in(pegs(formation)) is none
+
+  prove fault_in(pegs(formation)) is none by { cases formation }
+}
+
+pub proof fn formations_differ_in_outline(one: Formation, other: Formation) {
+  require is_same_outline(pegs(one), pegs(other))
+  claim one == other
+
+  sameness.sameness_goes_both_ways(pegs(one), pegs(other))
+  if one is :own(first) and other is :own(second) {
+    outline.outlines_have_one_usual_layout(first.layout, second.layout)
+  } else if one is :own(_) {
+    prove built_in.has(other)
+  } else if other is :own(_) {
+    prove built_in.has(one)
+  } else {
+    the_five_differ(one, other)
+  }
+}
+
+proof fn the_five_differ(one: Formation, other: Formation) {
+  require one is not :own(_) and other is not :own(_)
+  require is_same_outline(pegs(one), pegs(other))
+  claim one == other
+
+  prove every order: Order {
+    if is_similar(reordered(pegs(one), order), pegs(other)) { one == other }
+  } by {
+    [a, b, c, d] = reordered(pegs(one), order)
+    [p, q, r, s] = pegs(other)
+    prove is_same_triangle(a, b, c, p, q, r) and is_same_triangle(a, b, d, p, q, s)
+    cases one
+    cases other
+    cases order
+  }
 }
 
 pub table Formation.name(self) -> Str {
@@ -47,6 +114,10 @@ pub fn Formation.plural(self) -> Text { "{@name()}s" }
 
 // Eight digits from 0 to 6, which give the column and the row of each eel on the paper.
 pub fn Formation.code(self) -> Text {
+  claim result.size == 8 and every eel in 0..4 {
+    Peg.from_digits(result[2 * eel], result[2 * eel + 1]) == pegs(self)[eel]
+  }
+
   [a, b, c, d] = pegs(self)
   "{a.code()}{b.code()}{c.code()}{d.code()}"
 }
@@ -104,6 +175,19 @@ pub fn Formation.pose_through(self, first: Point, second: Point) -> Pose? {
     step_x: try Stride.of(step.x),
     step_y: try Stride.of(step.y),
   }
+}
+
+pub proof fn two_corners_decide_a_pose(formation: Formation, pose: Pose) {
+  spec corners = formation.corners(pose)
+  claim formation.pose_through(corners[0], corners[1]) == pose
+
+  the_paper_allows(formation)
+  [a, b, _, _] = pegs(formation)
+  step = Complex { x: pose.step_x, y: pose.step_y }
+  prove a != b
+  prove step.times(way(a, b))
+    == Complex { x: corners[1].x - corners[0].x, y: corners[1].y - corners[0].y }
+  complex.dividing_undoes_multiplying(step, way(a, b))
 }
 
 // The square of the length of the shortest side, which is how a formation's size is measured.

@@ -13,7 +13,14 @@ pub fn Peg.distance_squared(self, other: Peg) -> Int {
   along * along + across * across
 }
 
-pub fn Peg.code(self) -> Text { "{@along + 3}{@across + 3}" }
+pub fn Peg.code(self) -> Text {
+  claim result.size == 2 and Peg.from_digits(result[0], result[1]) == self
+
+  var digits = ""
+  digits.push(u8(@along + '3'))
+  digits.push(u8(@across + '3'))
+  digits
+}
 
 pub fn Peg.from_digits(column: u8, row: u8) -> Peg? {
   peg(try Steps.of(Int(column) - '3'), try Steps.of(Int(row) - '3'))

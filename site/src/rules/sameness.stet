@@ -1,6 +1,6 @@
 // When two layouts of the paper have the same outline.
 import ./complex { Complex }
-import ./paper { Layout, Peg, fault_in }
+import ./paper { Layout, Peg, fault_in, turn }
 
 // Whether sliding, turning and resizing can take one layout to the other, once its eels have taken
 // other corners of it, in either direction.
@@ -59,6 +59,28 @@ pub fn is_same_triangle(a: Peg, b: Peg, c: Peg, p: Peg, q: Peg, r: Peg) -> Bool 
 
 pub fn way(from: Peg, to: Peg) -> Complex {
   Complex { x: to.along - from.along, y: to.across - from.across }
+}
+
+// Triangles that are taken for the same have their sides in proportion, and go round the same way.
+pub proof fn same_triangles_are_not_bent_or_flipped(
+  a: Peg,
+  b: Peg,
+  c: Peg,
+  p: Peg,
+  q: Peg,
+  r: Peg,
+) {
+  require is_same_triangle(a, b, c, p, q, r)
+  claim a.distance_squared(c) * p.distance_squared(q)
+    == p.distance_squared(r) * a.distance_squared(b)
+  claim turn(a, b, c) * p.distance_squared(q) == turn(p, q, r) * a.distance_squared(b)
+
+  (left, right) = (way(a, c).times(way(p, q)), way(a, b).times(way(p, r)))
+  prove left.x * left.x + left.y * left.y == a.distance_squared(c) * p.distance_squared(q)
+  prove right.x * right.x + right.y * right.y == p.distance_squared(r) * a.distance_squared(b)
+  both = way(a, b).times(way(p, q))
+  prove both.x * left.y - both.y * left.x == turn(a, b, c) * p.distance_squared(q)
+  prove both.x * right.y - both.y * right.x == turn(p, q, r) * a.distance_squared(b)
 }
 
 pub proof fn sameness_goes_both_ways(one: Layout, other: Layout) {

@@ -44,7 +44,8 @@ pub view Help(on.close) {
         </p>
         <h3>"A formation of your own"</h3>
         <p>
-          <b>"Make a formation"</b>", in Lakes or beside a wild or drawn lake, opens squared paper. "
+          <b>"Make a formation"</b>
+          ", in Lakes or beside a wild or drawn lake, opens squared paper. "
           "Drag each eel to a point, or choose one with 1 to 4 and move it with the arrows. The "
           "sides may have a dent, but they can't cross, and the shape can't be too long and thin."
         </p>
