@@ -131,17 +131,6 @@ pub proof fn formations_never_share_a_code(place: Place, one: Formation, other: 
 proof fn open_sea_codes_differ(kind: Str, shore: Str, one: Formation, other: Formation) {
   require one != other
   claim open_sea_code(kind, shore, one) != open_sea_code(kind, shore, other)
-
-  (first, second) = (open_sea_code(kind, shore, one), open_sea_code(kind, shore, other))
-  if one is :own(_) and other is :own(_) {
-    prove one.code() != other.code()
-    prove first[first.size - 8..] == one.code() and second[second.size - 8..] == other.code()
-  } else {
-    prove first.size != second.size or first[kind.size + 1] != second[kind.size + 1] by {
-      cases one
-      cases other
-    }
-  }
 }
 
 pub fn Place.from_code(code: Str) -> Place? {

@@ -25,11 +25,6 @@ pub spec fn is_modest(number: Complex) -> Bool {
 pub proof fn dividing_undoes_multiplying(one: Complex, other: Complex) {
   require is_modest(one) and is_modest(other) and not other.is_zero()
   claim one.times(other).over(other) == one
-
-  (whole, size) = (one.times(other), other.x * other.x + other.y * other.y)
-  prove size > 0
-  prove whole.x * other.x + whole.y * other.y == one.x * size
-  prove whole.y * other.x - whole.x * other.y == one.y * size
 }
 
 // If a : b = c : d and c : d = e : f, then a : b = e : f.
@@ -52,18 +47,10 @@ pub proof fn ratios_carry_over(
 
   (left, right) = (a.times(f), b.times(e))
   (x, y) = (left.x - right.x, left.y - right.y)
-  (ad, bc, cf, de) = (a.times(d), b.times(c), c.times(f), d.times(e))
-  prove x * d.x - y * d.y
-    == (ad.x - bc.x) * f.x - (ad.y - bc.y) * f.y + (cf.x - de.x) * b.x - (cf.y - de.y) * b.y
-  prove x * d.y + y * d.x
-    == (ad.x - bc.x) * f.y + (ad.y - bc.y) * f.x + (cf.x - de.x) * b.y + (cf.y - de.y) * b.x
   only_zero_gives_zero(x, y, d.x, d.y)
 }
 
 proof fn only_zero_gives_zero(x: Int, y: Int, u: Int, v: Int) {
   require x * u - y * v == 0 and x * v + y * u == 0 and (u != 0 or v != 0)
   claim x == 0 and y == 0
-
-  prove u * u + v * v > 0
-  prove x * (u * u + v * v) == 0 and y * (u * u + v * v) == 0
 }

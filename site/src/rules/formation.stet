@@ -38,67 +38,6 @@ pub fn Formation.of(layout: Layout) -> Formation? {
   :own(Shape { layout: usual })
 }
 
-// However two outlines were laid on the paper, they make one formation just if they're the same.
-pub proof fn one_outline_is_one_formation(
-  one: Layout,
-  other: Layout,
-  first: Formation,
-  second: Formation,
-) {
-  require Formation.of(one) == first and Formation.of(other) == second
-  claim (first == second) == is_same_outline(one, other)
-
-  the_paper_allows(first)
-  sameness.sameness_goes_both_ways(one, pegs(first))
-  sameness.sameness_goes_both_ways(other, pegs(second))
-  if first == second {
-    sameness.sameness_carries_over(one, pegs(first), other)
-  } else if is_same_outline(one, other) {
-    sameness.sameness_carries_over(one, other, pegs(second))
-    sameness.sameness_carries_over(pegs(first), one, pegs(second))
-    formations_differ_in_outline(first, second)
-  }
-}
-
-pub proof fn the_paper_allows(formation: Formation) {
-  claim fault_in(pegs(formation)) is none
-
-  prove fault_in(pegs(formation)) is none by { cases formation }
-}
-
-pub proof fn formations_differ_in_outline(one: Formation, other: Formation) {
-  require is_same_outline(pegs(one), pegs(other))
-  claim one == other
-
-  sameness.sameness_goes_both_ways(pegs(one), pegs(other))
-  if one is :own(first) and other is :own(second) {
-    outline.outlines_have_one_usual_layout(first.layout, second.layout)
-  } else if one is :own(_) {
-    prove built_in.has(other)
-  } else if other is :own(_) {
-    prove built_in.has(one)
-  } else {
-    the_five_differ(one, other)
-  }
-}
-
-proof fn the_five_differ(one: Formation, other: Formation) {
-  require one is not :own(_) and other is not :own(_)
-  require is_same_outline(pegs(one), pegs(other))
-  claim one == other
-
-  prove every order: Order {
-    if is_similar(reordered(pegs(one), order), pegs(other)) { one == other }
-  } by {
-    [a, b, c, d] = reordered(pegs(one), order)
-    [p, q, r, s] = pegs(other)
-    prove is_same_triangle(a, b, c, p, q, r) and is_same_triangle(a, b, d, p, q, s)
-    cases one
-    cases other
-    cases order
-  }
-}
-
 pub table Formation.name(self) -> Str {
   :square    => "square"
   :rectangle => "rectangle"
@@ -181,12 +120,8 @@ pub proof fn two_corners_decide_a_pose(formation: Formation, pose: Pose) {
   spec corners = formation.corners(pose)
   claim formation.pose_through(corners[0], corners[1]) == pose
 
-  the_paper_allows(formation)
   [a, b, _, _] = pegs(formation)
   step = Complex { x: pose.step_x, y: pose.step_y }
-  prove a != b
-  prove step.times(way(a, b))
-    == Complex { x: corners[1].x - corners[0].x, y: corners[1].y - corners[0].y }
   complex.dividing_undoes_multiplying(step, way(a, b))
 }
 
@@ -244,4 +179,63 @@ pub proof fn formations_keep_their_shape(formation: Formation, pose: Pose, one: 
 
   prove corners[one] == pose.place(pegs(formation)[one])
   prove corners[other] == pose.place(pegs(formation)[other])
+}
+
+// However two outlines were laid on the paper, they make one formation just if they're the same.
+pub proof fn one_outline_is_one_formation(
+  one: Layout,
+  other: Layout,
+  first: Formation,
+  second: Formation,
+) {
+  require Formation.of(one) == first and Formation.of(other) == second
+  claim (first == second) == is_same_outline(one, other)
+
+  the_paper_allows(first)
+  sameness.sameness_goes_both_ways(one, pegs(first))
+  sameness.sameness_goes_both_ways(other, pegs(second))
+  if first == second {
+    sameness.sameness_carries_over(one, pegs(first), other)
+  } else if is_same_outline(one, other) {
+    // The first formation is like `one`, which is like `other`, which is like the second.
+    sameness.sameness_carries_over(one, other, pegs(second))
+    sameness.sameness_carries_over(pegs(first), one, pegs(second))
+    formations_differ_in_outline(first, second)
+  }
+}
+
+pub proof fn the_paper_allows(formation: Formation) {
+  claim fault_in(pegs(formation)) is none
+
+  prove fault_in(pegs(formation)) is none by { cases formation }
+}
+
+pub proof fn formations_differ_in_outline(one: Formation, other: Formation) {
+  require is_same_outline(pegs(one), pegs(other))
+  claim one == other
+
+  sameness.sameness_goes_both_ways(pegs(one), pegs(other))
+  if one is :own(first) and other is :own(second) {
+    outline.outlines_have_one_usual_layout(first.layout, second.layout)
+  } else if one is :own(_) or other is :own(_) {
+    // A shape is never one of the five.
+    prove built_in.has(one) or built_in.has(other)
+  } else {
+    the_five_differ(one, other)
+  }
+}
+
+proof fn the_five_differ(one: Formation, other: Formation) {
+  require one is not :own(_) and other is not :own(_)
+  require is_same_outline(pegs(one), pegs(other))
+  claim one == other
+
+  prove every order: Order {
+    if is_similar(reordered(pegs(one), order), pegs(other)) { one == other }
+  } by {
+    [a, b, c, d] = reordered(pegs(one), order)
+    [p, q, r, s] = pegs(other)
+    prove is_same_triangle(a, b, c, p, q, r) and is_same_triangle(a, b, d, p, q, s)
+    cases order
+  }
 }

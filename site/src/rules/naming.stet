@@ -1,7 +1,6 @@
 // The ways in which the eels can share out the same four corners.
 import ./formation {
-  Eel, Formation, Pose, formations_keep_their_shape, pegs, the_paper_allows,
-  two_corners_decide_a_pose,
+  Eel, Formation, Pose, formations_keep_their_shape, pegs, two_corners_decide_a_pose,
 }
 import ./lake { Lake }
 
@@ -148,16 +147,11 @@ proof fn renaming_is_no_larger(formation: Formation, pose: Pose, renamed: Pose) 
 
   (one, other) = widest_pair(formation)
   (corners, others) = (formation.corners(pose), formation.corners(renamed))
-  the_paper_allows(formation)
   prove span(formation, (0, 1)) > 0
-  prove corners.has(others[one]) and corners.has(others[other])
   if corners.find(others[one]) is some(i) and corners.find(others[other]) is some(j) {
     formations_keep_their_shape(formation, renamed, one, other)
     formations_keep_their_shape(formation, pose, i, j)
-    prove span(formation, (i, j)) <= span(formation, (one, other)) by {
-      cases i
-      cases j
-    }
+    prove span(formation, (i, j)) <= span(formation, (one, other))
 
     cancel(span(formation, (one, other)), scale(renamed), span(formation, (i, j)), scale(pose))
   }

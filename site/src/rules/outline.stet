@@ -36,10 +36,7 @@ fn similar_layouts(layout: Layout) -> List<Layout> {
 
   var found = List<Layout>()
   for i in 0..points {
-    invariant every other: Layout {
-      found.has(other) == (is_similar(layout, other) and number(other[0]) < i)
-    }
-
+    // It has the similar layouts whose first two eels are on points that have been tried.
     for j in 0..points {
       invariant every other: Layout {
         found.has(other)

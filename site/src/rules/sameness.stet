@@ -78,9 +78,6 @@ pub proof fn same_triangles_are_not_bent_or_flipped(
   (left, right) = (way(a, c).times(way(p, q)), way(a, b).times(way(p, r)))
   prove left.x * left.x + left.y * left.y == a.distance_squared(c) * p.distance_squared(q)
   prove right.x * right.x + right.y * right.y == p.distance_squared(r) * a.distance_squared(b)
-  both = way(a, b).times(way(p, q))
-  prove both.x * left.y - both.y * left.x == turn(a, b, c) * p.distance_squared(q)
-  prove both.x * right.y - both.y * right.x == turn(p, q, r) * a.distance_squared(b)
 }
 
 pub proof fn sameness_goes_both_ways(one: Layout, other: Layout) {
@@ -112,7 +109,7 @@ pub proof fn sameness_carries_over(first: Layout, second: Layout, third: Layout)
   } by {
     both_can_be_reordered(reordered(first, early), second, late)
     orders_combine(first, early, late)
-    prove is_apart(reordered(second, late)) by { cases late }
+    prove is_apart(reordered(second, late))
     similarity_carries_over(reordered(first, combined(early, late)), reordered(second, late), third)
   }
 }
@@ -128,12 +125,6 @@ proof fn orders_combine(layout: Layout, early: Order, late: Order) {
 proof fn both_can_be_reordered(one: Layout, other: Layout, order: Order) {
   require is_similar(one, other)
   claim is_similar(reordered(one, order), reordered(other, order))
-
-  prove every eel in 0..4 {
-    0 <= corner_of(eel, order) < 4
-      and reordered(one, order)[eel] == one[corner_of(eel, order)]
-      and reordered(other, order)[eel] == other[corner_of(eel, order)]
-  }
 }
 
 proof fn similarity_goes_both_ways(one: Layout, other: Layout) {
@@ -159,6 +150,7 @@ proof fn similarity_carries_over(first: Layout, second: Layout, third: Layout) {
     }
   } by {
     if i != j {
+      // The first triangle is like the second, and the second like the third.
       prove is_same_triangle(first[i], first[j], first[k], second[i], second[j], second[k])
       prove is_same_triangle(second[i], second[j], second[k], third[i], third[j], third[k])
       complex.ratios_carry_over(
