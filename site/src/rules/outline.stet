@@ -5,6 +5,8 @@ import ./sameness { is_same_outline, is_same_triangle, is_similar, reordered, wa
 
 // The point r for which p, q and r make the same triangle as a, b and c, if the paper has one.
 fn third_corner(a: Peg, b: Peg, c: Peg, p: Peg, q: Peg) -> Peg? {
+  claim if result is some(r) { is_same_triangle(a, b, c, p, q, r) }
+
   shift = try way(a, c).times(way(p, q)).over(way(a, b))
   peg(try Steps.of(p.along + shift.x), try Steps.of(p.across + shift.y))
 }
@@ -51,7 +53,8 @@ fn similar_layouts(layout: Layout) -> List<Layout> {
         layout_is_found(layout, other)
       }
 
-      if laid_from(layout, point(i), point(j)) is some(laid) and is_similar(layout, laid) {
+      if laid_from(layout, point(i), point(j)) is some(laid) {
+        proof sameness.two_triangles_are_enough(layout, laid)
         found.push(laid)
       }
     }

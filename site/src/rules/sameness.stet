@@ -80,6 +80,48 @@ pub proof fn same_triangles_are_not_bent_or_flipped(
   prove right.x * right.x + right.y * right.y == p.distance_squared(r) * a.distance_squared(b)
 }
 
+pub proof fn two_triangles_are_enough(one: Layout, other: Layout) {
+  require one[0] != one[1]
+  require is_same_triangle(one[0], one[1], one[2], other[0], other[1], other[2])
+  require is_same_triangle(one[0], one[1], one[3], other[0], other[1], other[3])
+  claim is_similar(one, other)
+
+  (side, other_side) = (way(one[0], one[1]), way(other[0], other[1]))
+  prove every i in 0..4 {
+    way(other[0], other[i]).times(side) == way(one[0], one[i]).times(other_side)
+  } by {
+    cases i
+  }
+
+  prove every i in 0..4 {
+    every j in 0..4 {
+      way(other[i], other[j]).times(side) == way(one[i], one[j]).times(other_side)
+    }
+  } by {
+    prove way(other[0], other[i]).times(side) == way(one[0], one[i]).times(other_side)
+    prove way(other[0], other[j]).times(side) == way(one[0], one[j]).times(other_side)
+  }
+
+  prove every i in 0..4 {
+    every j in 0..4 {
+      every k in 0..4 {
+        is_same_triangle(one[i], one[j], one[k], other[i], other[j], other[k])
+      }
+    }
+  } by {
+    prove way(other[i], other[k]).times(side) == way(one[i], one[k]).times(other_side)
+    prove way(other[i], other[j]).times(side) == way(one[i], one[j]).times(other_side)
+    complex.ratios_carry_over(
+      way(other[i], other[k]),
+      way(one[i], one[k]),
+      other_side,
+      side,
+      way(other[i], other[j]),
+      way(one[i], one[j]),
+    )
+  }
+}
+
 pub proof fn sameness_goes_both_ways(one: Layout, other: Layout) {
   require is_same_outline(one, other)
   claim is_same_outline(other, one)
