@@ -376,6 +376,10 @@ dialog.atlas {
   color: var(--mist);
 }
 
+.cards .formation {
+  flex: none;
+}
+
 .cards .complete small {
   color: var(--gold);
 }

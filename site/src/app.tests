@@ -187,6 +187,11 @@ test "nothing spills out of the panel or the page on a touch screen, in play or 
   }
 }
 
+test "a random session doesn't break a shape's lake" {
+  set_time_limit(180s)
+  open_game("/?lake=wild.shape.6.20246415").run_random_steps(40)
+}
+
 test "a random session doesn't break the page" {
   set_time_limit(180s)
   open_game().run_random_steps(40)

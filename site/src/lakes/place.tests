@@ -56,7 +56,7 @@ test "a code whose shape is off the paper, or would be refused on it, leads nowh
 test "for a shape, the twentieth wild lake is opened if none before it will do" {
   set_time_limit(120s)
 
-  // This thin dart has too many fits on most shores.
+  // This thin shape has too few fits, or too many, on all twenty of these shores.
   shape = Formation.from_code("20414525") else panic("it's refused")
   expect List
     .filled_by(20, i => Place.wild(u32(20 + i), shape).chart().entries.size)

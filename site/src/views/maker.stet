@@ -100,6 +100,7 @@ view Maker(on.use: Formation, on.close) {
             style.--eel="rgb({crew[eel].ink})"
             aria-pressed={eel == @draft.chosen}
             autofocus={eel == @draft.chosen}
+            on.focus={@draft.choose(eel)}
             on.click={@draft.choose(eel)}
           >
             <span>{crew[eel].name}</span>

@@ -232,6 +232,13 @@ test "the paper's keys leave the lake's eels alone, and can't use a layout that'
   expect tab.screen() == before and tab.is_focused("Make a formation")
 }
 
+test "the arrows move the eel that Tab has come to" {
+  tab = open_game(lake_4)
+  tab.press_in("Make a formation", "enter")
+  for key in ["up", "tab", "right"] { tab.press(key) }
+  expect drawn(tab) == [(-1, -2), (2, -1), (1, 1), (-1, 1)]
+}
+
 test "the paper and its buttons fit a touch screen, and a finger can make a shape" {
   set_time_limit(240s)
   (width, height) = each((320, 568), (568, 320), (768, 1024))
