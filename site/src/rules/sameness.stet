@@ -89,8 +89,6 @@ pub proof fn two_triangles_are_enough(one: Layout, other: Layout) {
   (side, other_side) = (way(one[0], one[1]), way(other[0], other[1]))
   prove every i in 0..4 {
     way(other[0], other[i]).times(side) == way(one[0], one[i]).times(other_side)
-  } by {
-    cases i
   }
 
   prove every i in 0..4 {
@@ -99,6 +97,8 @@ pub proof fn two_triangles_are_enough(one: Layout, other: Layout) {
     }
   } by {
     prove way(other[0], other[i]).times(side) == way(one[0], one[i]).times(other_side)
+
+    // The way from one eel to another is the difference of the ways to each from the first.
     prove way(other[0], other[j]).times(side) == way(one[0], one[j]).times(other_side)
   }
 
@@ -110,6 +110,8 @@ pub proof fn two_triangles_are_enough(one: Layout, other: Layout) {
     }
   } by {
     prove way(other[i], other[k]).times(side) == way(one[i], one[k]).times(other_side)
+
+    // Both sides of the triangle are turned and resized alike.
     prove way(other[i], other[j]).times(side) == way(one[i], one[j]).times(other_side)
     complex.ratios_carry_over(
       way(other[i], other[k]),
@@ -192,8 +194,10 @@ proof fn similarity_carries_over(first: Layout, second: Layout, third: Layout) {
     }
   } by {
     if i != j {
-      // The first triangle is like the second, and the second like the third.
+      // The first triangle is like the second.
       prove is_same_triangle(first[i], first[j], first[k], second[i], second[j], second[k])
+
+      // The second is like the third.
       prove is_same_triangle(second[i], second[j], second[k], third[i], third[j], third[k])
       complex.ratios_carry_over(
         way(first[i], first[k]),
