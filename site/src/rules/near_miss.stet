@@ -1,0 +1,33 @@
+// What a near miss is, and how far the eels may wriggle to close one.
+import ./formation { Formation, Pose }
+import ./lake { Lake }
+
+// No eel of a near miss is more than this many centimeters beyond the band.
+pub const widest_miss = 10
+
+// No eel wriggles more than this many millimeters.
+pub const longest_wriggle = 600
+
+// This goes by the figures that the panel shows, and not by the formation's size.
+pub fn is_near_miss(lake: Lake, pose: Pose) -> Bool {
+  spec corners = lake.formation.corners(pose)
+  claim result
+    == ((any corner in corners { lake.shore.gap_in_centimeters(corner) > lake.reach })
+      and every corner in corners { lake.shore.gap_in_centimeters(corner) <= lake.reach + 10 })
+
+  gaps = lake.formation.corners(pose).map(corner => lake.shore.gap_in_centimeters(corner))
+  gaps.any(gap => gap > lake.reach) and gaps.all(gap => gap <= lake.reach + widest_miss)
+}
+
+// Whether a wriggle is enough to take each eel from its place in one pose to its place in another.
+pub fn is_wriggle(formation: Formation, from: Pose, to: Pose) -> Bool {
+  claim result == every eel in 0..4 {
+    formation.corners(from)[eel].distance_squared(formation.corners(to)[eel]) <= 600 * 600
+  }
+
+  for eel, start in formation.corners(from) {
+    if not start.is_within(longest_wriggle, formation.corners(to)[eel]) { return false }
+  }
+
+  true
+}
