@@ -9,8 +9,8 @@ import ../rules/naming { is_renaming, usual_naming }
 import ../rules/nearby { is_close, is_nearby }
 import ../search/settle { settle }
 
-// Judges the pose that the eels were left in. A fit that's like none in the logbook first wriggles
-// to the snuggest one nearby. If that's like none either, it's taken for the closest known fit
+// Judges the pose that the eels were left in. A fit that's like none in the logbook first settles
+// on the snuggest one nearby. If that's like none either, it's taken for the closest known fit
 // within 210 cm, so that a long, loose fit isn't counted at each step along it.
 pub fn attempt(edit logbook: Logbook, pose: Pose) -> Verdict {
   spec before = old logbook
@@ -29,7 +29,7 @@ pub fn attempt(edit logbook: Logbook, pose: Pose) -> Verdict {
   claim if result.entry() is some(at) { at < logbook.entries.size and logbook.entries[at].is_found }
   claim completes_lake(logbook, result) == (logbook.is_complete() and not before.is_complete())
 
-  // The wriggling can't take the eels away from a fit that's advertised.
+  // The settling can't take the eels away from a fit that's advertised.
   claim if before.lake.fits(pose) and before.knows(pose) and not before.has_found(pose) {
     result is :charted(_) and logbook.has_found(pose)
   }
@@ -116,7 +116,7 @@ pub fn completes_lake(logbook: Logbook, verdict: Verdict) -> Bool {
 }
 
 // Letting go on this pose would count nothing.
-pub spec fn is_spent(logbook: Logbook, pose: Pose) -> Bool {
+pub fn is_spent(logbook: Logbook, pose: Pose) -> Bool {
   not logbook.lake.fits(pose) or logbook.has_found(judged_as(logbook, pose))
 }
 
