@@ -10,6 +10,7 @@ import ../rules/logbook { Logbook, Verdict }
 import ../rules/naming { is_renaming, naming_like }
 import ../rules/restoring { has_all, have_same_finds }
 import ./attempt { attempt, is_new_find, is_spent }
+import ./closing { wriggled }
 import ./grip { Grip, Touch }
 import ./hint { Hint, first_hint }
 import ./school { School }
@@ -140,11 +141,14 @@ pub fn Round.play(edit self, coast: Coast, move: Move) -> Bool {
     @logbook == old @logbook
   }
 
-  // What's judged is the pose that the move ends in, and nothing is while the eels are held.
+  // What's judged is the pose that the move ends in, or the fit that letting go there wriggles to.
+  // Nothing is judged while the eels are held.
   claim if old @grip is none and after(move, old @school, coast) is some(moved) {
-    (@verdict is :no_fit) == not @logbook.lake.fits(moved.pose)
+    tried = if move == :let_go { wriggled(old @logbook, moved.pose) } else { moved.pose }
+    (@verdict is :no_fit) == not @logbook.lake.fits(tried)
       and result == is_new_find(@verdict)
-      and result == not is_spent(old @logbook, moved.pose)
+      and result == not is_spent(old @logbook, tried)
+      and is_spent(@logbook, tried)
       and is_spent(@logbook, moved.pose)
   } else {
     not result
@@ -162,7 +166,8 @@ pub fn Round.play(edit self, coast: Coast, move: Move) -> Bool {
   if @grip is not none { return false }
   moved = after(move, @school, coast) else return false
   @school = moved
-  @verdict = attempt(edit @logbook, @school.pose)
+  tried = if move is :let_go { wriggled(@logbook, @school.pose) } else { @school.pose }
+  @verdict = attempt(edit @logbook, tried)
 
   // After a repeat the eels stay put, or a player who's edging away would be pulled back.
   :charted(at) | :uncharted(at) = @verdict else return false
