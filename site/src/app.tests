@@ -1,9 +1,9 @@
-import test_tabs { BrowserTab, css, open_blank_tab, wait }
+import test_tabs { css, wait }
 import ./geometry/placement { Placement }
 import ./geometry/plane { vector }
 import ./lakes/voyage { Stop }
 import ./player {
-  answers, caption, carry, carry_to, color_at, drag, eels_at, gaps, lanterns, open_game, pixel_of,
+  answers, caption, carry, carry_to, color_at, drag, eels_at, gaps, lanterns, open_game, open_on_touch_screen, pixel_of,
   play, point_at, start, tally,
 }
 import ./rules/formation { Pose }
@@ -158,14 +158,6 @@ test "the page fits a small phone, and a finger can play it" {
 
   tab.click("Draw a lake")
   expect tab.bounding_box(css(".stage")).y >= 0.0
-}
-
-fn open_on_touch_screen(address: Str) -> BrowserTab {
-  tab = open_blank_tab()
-  tab.add_touch_screen()
-  tab.set_frame_rate(4)
-  tab.visit(address)
-  tab
 }
 
 test "Copy link is all on a tablet's screen" {

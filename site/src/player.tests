@@ -18,6 +18,14 @@ pub fn open_game(address: Str = "/") -> BrowserTab {
   tab
 }
 
+pub fn open_on_touch_screen(address: Str) -> BrowserTab {
+  tab = open_blank_tab()
+  tab.add_touch_screen()
+  tab.set_frame_rate(4)
+  tab.visit(address)
+  tab
+}
+
 // The 10 m of seabed fill the shorter side of the picture.
 pub fn pixel_of(tab: BrowserTab, place: Vector) -> Vector {
   box = tab.bounding_box(css(".stage"))

@@ -50,6 +50,15 @@ test "only the find that completes a lake rings the longer tune" {
   expect tally(tab) == "Found 7 of 7 kites" and heard() == tune + tune + [783.99, 1046.5] + tune
 }
 
+test "a near miss rings the usual tune when it's closed, and nothing when it's let go again" {
+  tab = open_game()
+  miss = Placement.of(Pose { x: -507, y: 623, step_x: -1829, step_y: 1344 }).corners(:square)
+  for _ in 0..2 {
+    play(tab, miss)
+    expect heard() == [392.0, 440.0, 523.25, 659.25, 783.99, 1046.5]
+  }
+}
+
 test "turning Sound off cuts a tune short" {
   tab = open_game()
   play(tab, answers(Stop.nursery.lake())[0])
