@@ -125,3 +125,9 @@ test "a shape's near miss is closed too" {
   expect eels_at(tab, places([(-1582, 3705), (882, 2129), (-694, -335), (1892, 2351)]))
     == [0, 1, 2, 3]
 }
+
+test "How to play tells of the wriggle" {
+  tab = open_game()
+  tab.click("How to play")
+  expect tab.has_text(css(".help"), "no eel over 10 cm outside the band, and they wriggle the rest")
+}

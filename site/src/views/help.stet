@@ -2,6 +2,7 @@
 import widgets/dialog
 import widgets/shortcuts
 import ../rules/closest { too_like }
+import ../rules/near_miss { widest_miss }
 import ../rules/point { millimeters_per_centimeter }
 import ../state/keys
 import ./parts { DialogHeader }
@@ -26,6 +27,10 @@ pub view Help(on.close) {
             <b>"Pin two"</b>" to see the tracks that the others follow as one of the two slides. "
             "Bring a free eel to a dot, and three are resting. If the fourth misses, move the "
             "other pin a little and try again."
+          </li>
+          <li>
+            <b>"Let go"</b>", or tap the water, with no eel over {widest_miss} cm outside the band, "
+            "and they wriggle the rest of the way. Beside a fit that you've found, they stay put."
           </li>
         </ul>
         <h3>"What counts"</h3>
