@@ -3,8 +3,8 @@ import ./geometry/placement { Placement }
 import ./geometry/plane { vector }
 import ./lakes/voyage { Stop }
 import ./player {
-  answers, caption, carry, carry_to, color_at, drag, eels_at, gaps, lanterns, open_game, open_on_touch_screen, pixel_of,
-  play, point_at, start, tally,
+  answers, caption, carry, carry_to, color_at, drag, eels_at, gaps, lanterns, open_game,
+  open_on_touch_screen, pixel_of, play, point_at, start, tally,
 }
 import ./rules/formation { Pose }
 

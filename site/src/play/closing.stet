@@ -1,31 +1,126 @@
 // How the eels close a near miss, when a gesture ends on one.
 import ../rules/formation { Formation, Pose }
-import ../rules/logbook { Logbook }
-import ../rules/naming { namings, usual_naming }
+import ../rules/logbook { Logbook, are_alike, every_entry_can_be_found, renaming_is_no_new_find }
+import ../rules/naming { is_renaming, namings, usual_naming }
 import ../rules/near_miss { is_near_miss, is_wriggle }
 import ../search/wriggle { shortest_wriggle }
-import ./attempt { is_spent }
+import ./attempt { is_spent, spent_for_good }
 
 // The pose that's judged when the eels are let go on this one. They only wriggle for a new find, so
 // that a player can edge away from an old one.
 pub fn wriggled(logbook: Logbook, pose: Pose) -> Pose {
+  spec lake = logbook.lake
+  spec formation = lake.formation
+  spec start = usual_naming(formation, pose)
+  claim if lake.fits(pose) or not is_near_miss(lake, pose) { result == pose }
+  claim if logbook.has_found(pose) { result == pose }
+
+  // A wriggle is short, and is never for nothing.
+  claim if result != pose {
+    is_wriggle(formation, start, result) and lake.fits(result) and not is_spent(logbook, result)
+  }
+
+  // It never fails to reach an advertised fit, whichever eel takes which corner.
+  claim if is_near_miss(lake, pose) and not logbook.has_found(pose) {
+    every entry in logbook.entries {
+      every fit in namings(formation, entry.pose) {
+        if is_wriggle(formation, start, fit) { result != pose and logbook.knows(result) }
+      }
+    }
+  }
+
   if not is_near_miss(logbook.lake, pose) or logbook.has_found(pose) { return pose }
 
   // As for settling, rounding could lead another naming somewhere else.
   fit = fit_in_reach(logbook, usual_naming(logbook.lake.formation, pose)) else return pose
+  proof an_advertised_fit_in_reach_counts(logbook, pose)
   if is_spent(logbook, fit) { pose } else { fit }
 }
 
 // This takes no notice of what has been found, or one near miss could count for one fit after
 // another.
 fn fit_in_reach(logbook: Logbook, start: Pose) -> Pose? {
-  for entry in logbook.entries {
-    if naming_in_reach(logbook.lake.formation, entry.pose, start) is some(fit) { return fit }
-  }
+  at = entry_in_reach(logbook, start) else return shortest_wriggle(logbook.lake, start)
+  naming_in_reach(logbook.lake.formation, logbook.entries[at].pose, start)
+}
 
-  shortest_wriggle(logbook.lake, start)
+fn entry_in_reach(logbook: Logbook, start: Pose) -> Size? {
+  logbook.entries.find_where(
+    it => naming_in_reach(logbook.lake.formation, it.pose, start) is not none
+  )
 }
 
 fn naming_in_reach(formation: Formation, fit: Pose, start: Pose) -> Pose? {
   namings(formation, fit).first_where(it => is_wriggle(formation, start, it))
+}
+
+// Once a gesture has ended on a pose, ending another on it, or on any renaming of it, counts
+// nothing, whatever has been found since.
+pub proof fn closed_for_good(earlier: Logbook, later: Logbook, pose: Pose, renamed: Pose) {
+  require later.follows(earlier) and is_spent(later, wriggled(earlier, pose))
+  require is_renaming(earlier.lake.formation, pose, renamed)
+  claim wriggled(later, renamed) == renamed and is_spent(later, renamed)
+
+  lake = later.lake
+  near_miss.renamings_miss_alike(lake, pose, renamed)
+  naming.renamings_fit_alike(lake, pose, renamed)
+  renaming_is_no_new_find(later, pose, renamed)
+  if not is_near_miss(lake, pose) {
+    spent_for_good(later, later, pose, renamed)
+  } else if not later.has_found(pose) {
+    naming.renamings_have_one_usual_naming(lake.formation, pose, renamed)
+    finds_elsewhere_change_nothing(earlier, later, pose)
+    prove not earlier.has_found(pose)
+    if fit_in_reach(earlier, usual_naming(lake.formation, pose)) is some(fit) {
+      // Either it was spent already, or the eels wriggled to it.
+      if is_spent(earlier, fit) { spent_for_good(earlier, later, fit, fit) }
+      prove is_spent(later, fit)
+    }
+  }
+}
+
+proof fn finds_elsewhere_change_nothing(earlier: Logbook, later: Logbook, pose: Pose) {
+  spec start = usual_naming(later.lake.formation, pose)
+
+  require later.follows(earlier) and not later.has_found(pose)
+
+  claim fit_in_reach(later, start) == fit_in_reach(earlier, start)
+
+  if entry_in_reach(later, start) is some(at) {
+    a_fit_in_reach_is_alike(later.lake.formation, later.entries[at].pose, pose)
+    prove at < earlier.entries.size
+  }
+
+  prove entry_in_reach(later, start) == entry_in_reach(earlier, start)
+}
+
+proof fn an_advertised_fit_in_reach_counts(logbook: Logbook, pose: Pose) {
+  spec start = usual_naming(logbook.lake.formation, pose)
+
+  require not logbook.has_found(pose)
+
+  claim if entry_in_reach(logbook, start) is not none {
+    fit_in_reach(logbook, start) is some(fit) and logbook.knows(fit) and not is_spent(logbook, fit)
+  }
+
+  if entry_in_reach(logbook, start) is some(at) and fit_in_reach(logbook, start) is some(fit) {
+    known = logbook.entries[at].pose
+    a_fit_in_reach_is_alike(logbook.lake.formation, known, pose)
+    every_entry_can_be_found(logbook, at)
+    naming.renamings_fit_alike(logbook.lake, known, fit)
+    renaming_is_no_new_find(logbook, known, fit)
+  }
+}
+
+proof fn a_fit_in_reach_is_alike(formation: Formation, known: Pose, pose: Pose) {
+  spec start = usual_naming(formation, pose)
+
+  require naming_in_reach(formation, known, start) is not none
+
+  claim are_alike(formation, known, pose)
+
+  if naming_in_reach(formation, known, start) is some(fit) {
+    prove is_renaming(formation, known, fit)
+    logbook.close_fits_are_one(formation, fit, start)
+  }
 }

@@ -123,6 +123,9 @@ pub fn Round.lift(edit self, id: Int) -> Move? {
     }
   }
 
+  // A gesture that has been taken back, or any other stray pointer, is no move at all.
+  claim if result is not none { old @grip is some(held) and held.has(id) }
+
   held = @grip else return none
   if not held.has(id) { return none }
   @grip = none
@@ -154,15 +157,18 @@ pub fn Round.play(edit self, coast: Coast, move: Move) -> Bool {
     not result
   }
 
-  // The eels swim onto a new find, and otherwise stay where the move left them.
+  // The eels swim onto a new find, free of pins, and otherwise stay where the move left them.
   claim if result {
     @verdict.entry() is some(at)
       and is_renaming(@school.formation, @logbook.entries[at].pose, @school.pose)
+      and @school.pins == :loose
   } else if old @grip is none and after(move, old @school, coast) is some(moved) {
     identical(@school, moved)
   }
 
   // While the eels are held, nothing else moves them.
+  claim if old @grip is not none { identical(self, old self) }
+
   if @grip is not none { return false }
   moved = after(move, @school, coast) else return false
   @school = moved

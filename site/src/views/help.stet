@@ -29,7 +29,8 @@ pub view Help(on.close) {
             "other pin a little and try again."
           </li>
           <li>
-            <b>"Let go"</b>", or tap the water, with no eel over {widest_miss} cm outside the band, "
+            <b>"Let go"</b>
+            ", or tap the water, with no eel over {widest_miss} cm outside the band, "
             "and they wriggle the rest of the way. Beside a fit that you've found, they stay put."
           </li>
         </ul>
