@@ -46,3 +46,58 @@ and keys, on 579 random drawn lakes, gave no panic, broken link or pin off the s
    27 cm. No fit was found within 60 cm, so the eels stay put, with the usual "Get all four eels onto
    the shore." How to play promises a wriggle there. It's so for 2 to 3% of random near misses on
    Mussel Bank, The Anvil and Manta Shallows.
+
+## 2027-01-09, a second look, at e185f76
+
+Places are given as above. Each bug and question was seen on the released page, in Chromium. The bug
+of the first review is still open, since no code has changed.
+
+**What I tried.** On the page: a restart of the browser's graphics, drawing by mouse and by keys, a
+comb, a star and a canal, held keys and the wheel, a drag that ends off the water or off the paper, a
+second mouse button, a phone on its side, links and a journal that were cut short, Back after a find
+in another tab, and Reset with two tabs open. On the rules: all 100,000 shores that a new wild lake
+can start from, none of which crosses itself; all 8,353 outlines, each of which begins on the seabed
+and large enough; over 20,000 drawings; and the survey against a slow search for exact fits. It
+missed none on the voyage or on 60 wild lakes for squares, and four on 150 lakes for random shapes.
+
+### Bugs
+
+**1. The lake vanishes when the browser restarts its graphics, and doesn't come back.**
+
+- *Input.* Open The Nursery in a Chromium whose 2D canvas is accelerated, and end its GPU process, as
+  a driver's reset or a phone that's short of memory can. I sent DevTools' `Browser.crashGpuProcess`,
+  with the flags `--use-gl=angle --use-angle=swiftshader --enable-unsafe-swiftshader
+  --ignore-gpu-blocklist --enable-gpu-rasterization`. I had no real phone to try.
+- *Right answer.* The whole picture comes back, since the browser restores both canvases and the page
+  goes on running. The game can't be played without its shore and band.
+- *What it did.* The eels came back and could be dragged, but over an empty dark picture, with no
+  seabed, shoreline or band, and no message. It was still so 40 seconds later, and after Regroup and
+  opening and closing Lakes. Resizing the window or going to another lake brought it back. It
+  happened in both of two tries, at 1200 and at 390 pixels wide.
+
+**2. A plain loop that runs a little past its start can be refused as "too tangled", and is lost.**
+
+- *Input.* Click Draw a lake, and press C. Press Right 8 times and C, Down 8 times and C, Left 8 times
+  and C, and Up 8 times and C, which closes a square. Press Right twice, and then F.
+- *Right answer.* A square lake, which is what it gives with Right pressed 0, 1 or 3 times at the end.
+  The page says that a loop is closed and smoothed, and that even one that crosses itself is kept.
+- *What it did.* It said "That shore is too tangled. Draw a simpler loop.", and wiped the drawing.
+- It happens with the mouse too, to a smooth oval whose end runs along its own beginning. It's rare,
+  and likelier for a neat hand: the rules refused 12 of 2,000 ovals that overlap within about two
+  pixels, 4 of 3,000 rougher ones, and 19 of 4,840 boxes like the one above.
+
+### For the owner to decide
+
+1. **Should the news of a find outlast the key or the wheel that made it?** On a fresh Nursery, let
+   go on (3157,1271), (-407,3665), (-2801,101), (763,-2293), and hold the left arrow. The sixth step
+   says "You found a square! That completes the lake." The seventh, one key repeat later, says "You've
+   already found this square", and by the eleventh it's "Get all four eels onto the shore." So the
+   player never gets to read of the find, though it counts. The wheel's next notch does the same.
+2. **Should the 210 cm rule join two exact fits that point opposite ways?** On a fresh
+   `?lake=wild.shape.0.10445612`, let go on (-3715,-1031), (-548,-3050), (1007,-3685), (-2217,-917),
+   where every eel is within 1 cm. The survey missed that fit, so it's taken for (1193,-3079),
+   (-2235,-908), (-3917,-227), (-425,-3207), the same narrow shape turned end for end. Letting go there
+   again is "too like a shape you've already found". README.md gives this limit only for loose fits.
+3. **Should a wild lake's link be refused when it's cut short?** `?lake=wild.square.12345` is Drowsy
+   Mirror, with 1 square. Without its last digit it opens Pale Loch, with 3, and gives no warning.
+   A shape's link and a drawn lake's link are both refused when they're cut.
