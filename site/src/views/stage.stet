@@ -86,14 +86,19 @@ fn roll_wheel(event: PointerEvent) {
 
 live shown_lake: Lake? = if drawing.is_on { none } else { game.logbook.lake }
 
+// What the seabed's canvas shows, with its size and sharpness.
+var painted: (Camera, F64, Lake?)? = none
+
 fn keep_seabed_painted(canvas: HTMLCanvasElement) {
   pen = canvas.get_context("2d") else return
-  var painted: (Camera, F64, Lake?)? = none
+
+  // A browser that restarts its graphics gives the canvas back blank.
+  canvas.on_contextrestored(_ => @painted = none)
   loop {
     wanted = (camera_of(canvas), sharpness(), @shown_lake)
-    if painted != wanted {
+    if @painted != wanted {
       paint_seabed(pen, wanted.0, wanted.2)
-      painted = wanted
+      @painted = wanted
     }
 
     _ = await Window.next_frame()
