@@ -40,6 +40,14 @@ test "a dot, a line and a sliver are refused" {
   expect Sketch.from_stroke(stroke_of([(0, 0), (8000, 0), (4000, 500)])) fails Flaw.too_thin
 }
 
+test "a comb of eight teeth is too long" {
+  teeth = [0, 1, 2, 3, 4, 5, 6, 7].flat_map(i => {
+    [(1000 * i, 7000), (1000 * i, 0), (1000 * i + 500, 0), (1000 * i + 500, 7000)]
+  })
+
+  expect Sketch.from_stroke(stroke_of(teeth + [(7500, 7500), (0, 7500)])) fails Flaw.too_tangled
+}
+
 test "any scribble is refused, or makes a lake that a link can carry" (points: List<ShorePoint>) {
   sketch = Sketch.from_stroke(points.map(it => vector(F64(it.x), F64(it.y)))) catch _ { return }
   expect find_crossing(Coast.of(sketch.shore()).points) is none

@@ -1,5 +1,6 @@
 import test_tabs { BrowserTab, role, wait }
 import ../geometry/coast { Coast }
+import ../geometry/loops { extent }
 import ../geometry/plane { distance }
 import ../lakes/place { Place }
 import ../lakes/sketch { Sketch }
@@ -109,6 +110,26 @@ test "a lake can be drawn with the keyboard alone" {
   tab.press("c")
   tab.press("f")
   expect tally(tab) == "Found 0 of 2 squares"
+}
+
+test "a box that runs a little past its start makes a lake" {
+  set_time_limit(120s)
+  (across, down, width) = each((8, 8, 8600.0), (6, 10, 5160.0))
+  tab = open_game()
+  tab.click("Draw a lake")
+  tab.press("c")
+  for (way, steps) in [("right", across), ("down", down), ("left", across), ("up", down)] {
+    hold(tab, way, steps)
+    tab.press("c")
+  }
+
+  hold(tab, "right", 2)
+  tab.press("f")
+  expect caption(tab).starts_with("Get all four eels onto the shore.")
+  place = Place.from_code(tab.address().cut('=').1 else "") else panic("there's no lake")
+  points = Coast.of(place.lake().shore).points
+  expect extent(points.map(it => vector(it.x, 0.0))).is_near(width, 50.0)
+  expect extent(points.map(it => vector(0.0, it.y))).is_near(8600.0, 50.0)
 }
 
 test "the keys are listed in a narrow window too" {
