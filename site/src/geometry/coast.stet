@@ -71,6 +71,16 @@ pub fn Coast.nearest(self, point: Vector) -> Landing {
 
 pub fn Coast.gap(self, point: Vector) -> F64 { distance(point, @nearest(point).point) }
 
+// The line from one milepost to a later one, within the first lap.
+pub fn Coast.between(self, from: F64, to: F64) -> List<Vector> {
+  var line: List<Vector> = [@at(from).point]
+  for i, point in @points {
+    if from < @mileposts[i] < to { line.push(point) }
+  }
+
+  line + [@at(to).point]
+}
+
 // Places at equal steps all the way round.
 pub fn Coast.spaced(self, count: Size) -> List<Vector> {
   List.filled_by(count, i => @at(@length() * F64(i) / F64(count)).point)

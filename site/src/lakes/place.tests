@@ -1,4 +1,5 @@
 import ../geometry/coast { Coast }
+import ../rules/formation { Pose }
 import ../rules/paper { Layout }
 import ../rules/samples { dart, made, parallelogram, wedge }
 
@@ -8,6 +9,21 @@ test "a place's code leads back to it" (stop: Stop, seed: u32) {
   for place in [Place.stop(stop), Place.wild(seed, formation), Place.drawn(sketch, formation)] {
     expect Place.from_code(place.code()) == place
   }
+}
+
+test "a link from an earlier version of the page leads to the same lake, with the same fit" {
+  code = [
+    "drawn.square.SAK8BhgEaQYYBhcGGAfEBhgJcQYYCx4GGAzMBhgOeQYYECYGGBHUBhgTgQYYFS4GGBbcBhgYiQYYG",
+    "jYGGBvjBhgdkQYYHz4GGCDrBhgimQYYJEUGGSRUB8QkVAlxJFQLHyRUDMwkVA55JFQQJyRUEdQkVBOBJFQVLiRUFtw",
+    "kVBiJJFQaNiRUG-QkVB2RJFQfPiRIIOUioCD4IPMg-B9GIPgdmCD4G-sg-Bo-IPgYkCD4FuMg-BU2IPgTiSD4Edsg-",
+    "BAuIPgOgSD4DNMg-AsmIPgJeSD4B8wg-AYeIPgEcSD4Askg5gK8Hz8CvB2SArwb5QK8GjgCvBiKArwW3QK8FTACvBO",
+    "CArwR1QK8ECgCvA56ArwMzQK8CyACvAlzArwHxQ",
+  ].join("")
+
+  place = Place.from_code(code) else panic("it leads nowhere")
+  expect place.code() == code and place.title() == "Pale Lagoon"
+  expect place.chart().entries.map(it => it.pose)
+    == [Pose { x: -79, y: 0, step_x: 0, step_y: 3440 }]
 }
 
 test "a code that's damaged leads nowhere" {

@@ -116,6 +116,29 @@ test "a box makes its own lake, though its end runs back along the line that led
   expect_lake_of(corners, [from] + corners + [corners[0], from], 250.0)
 }
 
+test "a box that's gone round eleven times keeps its corners" {
+  corners = box(6, 6, 0, false)
+  expect_lake_of(corners, overrunning(corners, 244.0 / 24.0), 250.0)
+}
+
+test "a horseshoe isn't filled in by the line from the stroke's end back to its start" {
+  set_time_limit(120s)
+  ring = stroke_of([
+    (0, 0), (4000, 0), (4000, 4000), (3000, 4000), (3000, 1000), (1000, 1000), (1000, 4000),
+    (0, 4000),
+  ])
+
+  first = each(0..ring.size)
+  corners = ring[first..] + ring[..first]
+  expect_lake_of(corners, overrunning(corners, each(0.1, 0.3, 0.5, 0.7, 0.9, 1.5)), 250.0)
+}
+
+test "a small loop that overlaps itself doesn't hide a larger one that's drawn after it" {
+  small = overrunning(stroke_of([(0, 0), (1000, 0), (1000, 1000), (0, 1000)]), 0.125)
+  stroke = small + stroke_of([(500, -4000), (-3500, -4000), (-3500, 0), (0, 0)])
+  expect square_meters(Sketch.from_stroke(stroke)).is_near(8.6 * 8.6, 1.0)
+}
+
 test "a neat hand's oval or winding loop makes its own lake, however far it overlaps" (
   seed: u16,
   is_oval: Bool,
@@ -150,6 +173,11 @@ test "a loop that's short enough is never too tangled" (points: FewCorners) {
     expect flaw != :too_tangled
     return
   }
+}
+
+test "a sharp fold that would cross itself once it's rounded off still makes a lake" {
+  sketch = Sketch.from_stroke(stroke_of([(0, 0), (0, 30), (-112, 0), (1, 1000)]))
+  expect square_meters(sketch).is_near(4.0, 0.5)
 }
 
 test "any scribble is refused, or makes a lake that a link can carry" (points: List<ShorePoint>) {
