@@ -72,29 +72,55 @@ test "a miss of 11 cm stays put, and a key brings it near, but only a tap closes
   expect tally(tab) == "Found 1 of 3 diamonds" and eels_at(tab, first_diamond()) == [0, 1, 2, 3]
 }
 
-test "a pinch on a phone closes a miss that has all four eels outside the band" {
+fn put_finger(tab: BrowserTab, finger: Int, place: Vector) {
+  pixel = pixel_of(tab, place)
+  tab.finger_down(css("#water"), pixel.x, pixel.y, finger: finger)
+}
+
+fn slide_finger(tab: BrowserTab, finger: Int, place: Vector) {
+  pixel = pixel_of(tab, place)
+  tab.finger_move(css("#water"), pixel.x, pixel.y, finger: finger)
+}
+
+test "a pinch on a phone closes a miss that has all four eels outside the band, once it's over" {
   set_time_limit(120s)
   tab = open_on_touch_screen("/?lake=kraken")
   tab.resize(390, 800)
   miss = places([(3014, -2964), (2350, -772), (158, -1436), (822, -3628)])
 
   // A pinch about the formation's middle takes each eel along with the finger that's on it.
-  for (finger, eel) in [(1, 0), (2, 2)] {
-    from = pixel_of(tab, start[eel])
-    tab.finger_down(css("#water"), from.x, from.y, finger: finger)
-  }
-
-  for (finger, eel) in [(1, 0), (2, 2)] {
-    to = pixel_of(tab, miss[eel])
-    tab.finger_move(css("#water"), to.x, to.y, finger: finger)
-  }
-
-  expect gaps(tab) == ["16 cm away", "15 cm away", "19 cm away", "13 cm away"]
-  tab.finger_up()
-  tab.finger_up(finger: 2)
-  expect tally(tab) == "Found 1 of 7 squares"
+  for (finger, eel) in [(1, 0), (2, 2)] { put_finger(tab, finger, start[eel]) }
+  for (finger, eel) in [(1, 0), (2, 2)] { slide_finger(tab, finger, miss[eel]) }
+  figures: List<Text> = ["16 cm away", "15 cm away", "19 cm away", "13 cm away"]
+  expect gaps(tab) == figures
+  first = each(1, 2)
+  tab.finger_up(finger: first)
+  expect gaps(tab) == figures and tally(tab) == "Found 0 of 7 squares"
+  tab.finger_up(finger: 3 - first)
+  expect tally(tab) == "Found 1 of 7 squares" and tab.count(css(".crew [aria-pressed=true]")) == 0
   expect eels_at(tab, places([(2818, -3005), (2152, -851), (-2, -1517), (664, -3671)]))
     == [0, 1, 2, 3]
+}
+
+test "a brush of a second finger doesn't take a near miss from the finger that holds it" {
+  set_time_limit(120s)
+  tab = open_on_touch_screen("/")
+  tab.resize(390, 800)
+  put_finger(tab, 1, start[0])
+  slide_finger(tab, 1, vector(2666.0, 1108.0))
+  tab.finger_up()
+  put_finger(tab, 1, start[2])
+  slide_finger(tab, 1, vector(-3680.0, 138.0))
+  figures: List<Text> = ["resting, 3 cm", "resting, 12 cm", "resting, 21 cm", "32 cm away"]
+  expect gaps(tab) == figures
+  put_finger(tab, 2, vector(4500.0, 4500.0))
+  tab.finger_up(finger: 2)
+  expect gaps(tab) == figures and tally(tab) == "Found 0 of 1 square"
+  slide_finger(tab, 1, vector(-3000.0, 138.0))
+  expect gaps(tab) == ["resting, 3 cm", "33 cm away", "32 cm away", "resting, 17 cm"]
+  slide_finger(tab, 1, vector(-3680.0, 138.0))
+  tab.finger_up()
+  expect tally(tab) == "Found 1 of 1 square"
 }
 
 test "pins don't hold a wriggle back, and they come off" {
