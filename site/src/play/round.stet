@@ -115,6 +115,13 @@ pub fn Round.cancel_gesture(edit self) {
 pub fn Round.lift(edit self, id: Int) -> Move? {
   claim @place == old @place and @logbook == old @logbook
 
+  // The eels stay in the hold of any other finger, and nothing is judged.
+  claim every other: Int {
+    if other != id and old @grip is some(held) and held.has(other) {
+      result is none and @grip is some(grip) and grip.has(other)
+    }
+  }
+
   // A tap is for its eel. Otherwise the eels are to be judged, unless they're on a find already.
   claim if old @grip is some(held) and held.has(id) {
     @grip is none and identical(@school, old @school) and match held.tapped_eel() {
