@@ -7,7 +7,11 @@ import ./school { School }
 // A finger, a pen or the mouse, at a place on the seabed. `pixel` is a pixel's width there.
 pub data Touch { id: Int, at: Vector, pixel: F64 }
 
-data Finger { id: Int, from: Vector, at: Vector }
+data Finger { id: Int, from: Vector, at: Vector, pixel: F64 }
+
+fn finger_of(touch: Touch) -> Finger {
+  Finger { id: touch.id, from: touch.at, at: touch.at, pixel: touch.pixel }
+}
 
 // A press that strays no further than this is a tap.
 const tap_pixels = 5.0
@@ -23,8 +27,10 @@ pub type Grip {
   first: Finger,
   second: Finger? = none,
   has_moved: Bool = false,
+  was_pinch: Bool = false,
 }
   claim @start.formation == @before.formation
+  claim if @second is some(second) { second.id != @first.id }
 
 pub fn eel_under(school: School, touch: Touch) -> Eel? {
   eel = try [0, 1, 2, 3].min_by(it => distance(school.corner(it), touch.at))
@@ -36,28 +42,39 @@ pub fn eel_under(school: School, touch: Touch) -> Eel? {
 }
 
 pub fn Grip.new(school: School, touch: Touch) -> Grip {
-  first = Finger { id: touch.id, from: touch.at, at: touch.at }
-  Grip { before: school, eel: eel_under(school, touch), start: school, first }
+  Grip { before: school, eel: eel_under(school, touch), start: school, first: finger_of(touch) }
 }
 
 pub fn Grip.has(self, id: Int) -> Bool { @first.id == id or @second?.id == id }
 
 // The eel to pin or free if the gesture ends now.
 pub fn Grip.tapped_eel(self) -> Eel? {
-  if @has_moved { none } else { @eel }
+  if @has_moved or @was_pinch { none } else { @eel }
 }
 
 // A second finger makes it a pinch, from wherever the first has got to. A third is ignored.
 pub fn Grip.add(edit self, school: School, touch: Touch) {
-  proved require school.formation == @before.formation
+  proved require school.formation == @before.formation and not @has(touch.id)
   claim identical(@before, old @before)
 
   if @second is not none { return }
   @start = school
   @eel = none
   @first.from = @first.at
-  @second = Finger { id: touch.id, from: touch.at, at: touch.at }
+  @second = finger_of(touch)
   @has_moved = true
+}
+
+// What's left of the gesture once this finger has lifted. The other of two begins a new drag from
+// where it is, though that's no tap, and taking it back undoes the pinch too.
+pub fn Grip.without(self, school: School, id: Int) -> Grip? {
+  proved require school.formation == @before.formation
+
+  if not @has(id) { return self }
+  second = try @second
+  left = if second.id == id { @first } else { second }
+  drag = Grip(school, Touch { id: left.id, at: left.at, pixel: left.pixel })
+  Grip { ..drag, before: @before, was_pinch: true }
 }
 
 // Returns where the eels go, or none if they stay as they are.

@@ -84,18 +84,27 @@ pub fn Round.ask_for_hint(edit self) {
   }
 }
 
+// Each other finger that held the eels still does, in a gesture that can be taken back as far.
+spec fn Round.is_still_held(self, earlier: Round, but: Int) -> Bool {
+  every id: Int {
+    if id != but and earlier.grip is some(held) and held.has(id) {
+      @grip is some(grip) and grip.has(id) and identical(grip.before, held.before)
+    }
+  }
+}
+
 pub fn Round.press(edit self, touch: Touch) {
   claim @place == old @place and @logbook == old @logbook
+  claim @grip is not none and @is_still_held(old self, touch.id)
 
-  if edit @grip is some(grip) and not grip.has(touch.id) {
-    grip.add(@school, touch)
-  } else {
-    @grip = Grip(@school, touch)
-  }
+  // A pointer that's pressed again must have lifted unheard.
+  @grip = @grip?.without(@school, touch.id)
+  if edit @grip is some(grip) { grip.add(@school, touch) } else { @grip = Grip(@school, touch) }
 }
 
 pub fn Round.move(edit self, coast: Coast, touch: Touch) {
   claim @place == old @place and @logbook == old @logbook
+  claim every id: Int { @is_still_held(old self, id) }
 
   if edit @grip is some(grip) and grip.move(coast, touch) is some(moved) {
     @school = moved
@@ -111,31 +120,34 @@ pub fn Round.cancel_gesture(edit self) {
   if @grip.take() is some(grip) { @school = grip.before }
 }
 
-// Ends this pointer's gesture, if it has one, and returns the move that it amounts to.
+// Takes a pointer off the eels. If it was the last, this returns the move that its gesture amounts
+// to.
 pub fn Round.lift(edit self, id: Int) -> Move? {
-  claim @place == old @place and @logbook == old @logbook
+  claim @place == old @place and @logbook == old @logbook and identical(@school, old @school)
 
   // The eels stay in the hold of any other finger, and nothing is judged.
-  claim every other: Int {
-    if other != id and old @grip is some(held) and held.has(other) {
-      result is none and @grip is some(grip) and grip.has(other)
-    }
-  }
+  claim @is_still_held(old self, id)
+  claim if @grip is some(grip) { result is none and not grip.has(id) }
 
   // A tap is for its eel. Otherwise the eels are to be judged, unless they're on a find already.
-  claim if old @grip is some(held) and held.has(id) {
-    @grip is none and identical(@school, old @school) and match held.tapped_eel() {
+  claim if old @grip is some(held) and every other: Int { held.has(other) == (other == id) } {
+    @grip is none and match held.tapped_eel() {
       some(eel) => result == Move.toggle_pin(eel)
       none => result == Move.let_go or (result is none and @verdict != :no_fit)
     }
+  }
+
+  // What's left of a pinch is never a tap.
+  claim if old @grip is some(held) and held.has(id) and @grip is some(grip) {
+    grip.tapped_eel() is none
   }
 
   // A gesture that has been taken back, or any other stray pointer, is no move at all.
   claim if result is not none { old @grip is some(held) and held.has(id) }
 
   held = @grip else return none
-  if not held.has(id) { return none }
-  @grip = none
+  @grip = held.without(@school, id)
+  if @grip is not none { return none }
   if held.tapped_eel() is some(eel) { return Move.toggle_pin(eel) }
   if @verdict == :no_fit { Move.let_go } else { none }
 }
