@@ -153,6 +153,7 @@ test "the page fits a small phone, and a finger can play it" {
 
   // This is a long caption, and it has the Next lake button beside it.
   tab.press("left")
+  wait(3s)
   expect caption(tab).starts_with("You've already found")
   expect tab.bounding_box(css(".caption p")).height <= tab.bounding_box(css(".caption")).height
 

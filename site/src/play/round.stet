@@ -22,6 +22,8 @@ pub type Round {
   // The verdict on where the eels were last left. It lasts until they move again, and is also
   // `no_fit` while they haven't been judged.
   pub readonly verdict: Verdict = :no_fit,
+  // The verdict on the latest find, for as long as the page goes on telling of it.
+  pub readonly news: Verdict? = none,
   pub readonly grip: Grip? = none,
   latest_hint: Hint? = none,
 }
@@ -33,6 +35,12 @@ pub type Round {
   // The page only calls the eels a fit, new or old, while they're on one.
   claim if @verdict.entry() is some(at) {
     @logbook.lake.fits(@school.pose)
+      and at < @logbook.entries.size
+      and @logbook.entries[at].is_found
+  }
+  // The news is of a real find.
+  claim if @news is some(news) {
+    news is :charted(at) | :uncharted(at)
       and at < @logbook.entries.size
       and @logbook.entries[at].is_found
   }
@@ -49,12 +57,19 @@ pub fn Round.new(place: Place, journal: Journal) -> Round {
 // Takes up a journal that another tab has changed.
 pub fn Round.reread(edit self, journal: Journal) {
   claim @place == old @place and @logbook == journal.restored(@place, @place.chart())
-  claim if @logbook == old @logbook { @verdict == old @verdict }
+  claim if @logbook == old @logbook { @verdict == old @verdict and @news == old @news }
 
   logbook = journal.restored(@place, @place.chart())
   if logbook == @logbook { return }
   @logbook = logbook
   @verdict = :no_fit
+  @news = none
+}
+
+pub fn Round.drop_news(edit self) {
+  claim identical(self, Round { ..old self, news: none })
+
+  @news = none
 }
 
 // A hint goes out once its fit has been found.
@@ -75,6 +90,7 @@ pub fn Round.ask_for_hint(edit self) {
 
   if @grip is not none or not @can_hint() { return }
   @verdict = :no_fit
+  @news = none
   if @hint() is some(hint) {
     // Pins could keep the two eels from reaching their lanterns.
     @school.pins = :loose
@@ -109,6 +125,7 @@ pub fn Round.move(edit self, coast: Coast, touch: Touch) {
   if edit @grip is some(grip) and grip.move(coast, touch) is some(moved) {
     @school = moved
     @verdict = :no_fit
+    @news = none
   }
 }
 
@@ -185,6 +202,13 @@ pub fn Round.play(edit self, coast: Coast, move: Move) -> Bool {
     identical(@school, moved)
   }
 
+  // A find is news at once, and no slide, turn or change of size takes that away.
+  claim if result {
+    @news == @verdict
+  } else if move is :nudge(_) | :twist(_) | :let_go {
+    @news == old @news
+  }
+
   // While the eels are held, nothing else moves them.
   claim if old @grip is not none { identical(self, old self) }
 
@@ -193,12 +217,14 @@ pub fn Round.play(edit self, coast: Coast, move: Move) -> Bool {
   @school = moved
   tried = if move is :let_go { wriggled(@logbook, @school.pose) } else { @school.pose }
   @verdict = attempt(edit @logbook, tried)
+  if move is :toggle_pin(_) | :regroup { @news = none }
 
   // After a repeat the eels stay put, or a player who's edging away would be pulled back.
   :charted(at) | :uncharted(at) = @verdict else return false
   pose = naming_like(@school.formation, @logbook.entries[at].pose, @school.pose)
   proof naming.renamings_fit_alike(@logbook.lake, @logbook.entries[at].pose, pose)
   @school = School { formation: @school.formation, pose }
+  @news = @verdict
   true
 }
 

@@ -23,6 +23,9 @@ pub live grip = @round.grip
 pub live hint = @round.hint()
 pub live can_hint = @round.can_hint()
 
+// The verdict that the caption tells of.
+pub live headline = @round.news else @verdict
+
 pub live coast = Coast.of(@logbook.lake.shore)
 
 pub live gaps =
@@ -91,9 +94,18 @@ fn play(chosen: Move) {
   if @round.play(@coast, chosen) {
     saves.write(@place, @logbook)
     chimes.ring_find(completes_lake(@logbook, @verdict))
+    let_news_be_read()
   }
 
   if chosen is :toggle_pin(eel) and @school.is_pinned(eel) and not before.is_pinned(eel) {
     chimes.ring_pin(eel)
   }
+}
+
+// A held key or the wheel goes on past the step that made a find.
+action let_news_be_read() {
+  restart if running
+
+  await sleep(3s)
+  @round.drop_news()
 }

@@ -9,11 +9,11 @@ import ../state/travel
 live words = if drawing.is_on {
   drawing.flaw?.advice else "Draw a loop on the seabed, in one stroke or with the keys."
 } else {
-  advice(game.logbook, game.school, game.verdict, game.hint, game.grip)
+  advice(game.logbook, game.school, game.headline, game.hint, game.grip)
 }
 
 pub view Caption() {
-  <div class="caption" class.cheer={is_new_find(game.verdict) and not drawing.is_on}>
+  <div class="caption" class.cheer={is_new_find(game.headline) and not drawing.is_on}>
     <p role="status">{@words}</p>
     if drawing.is_on {
       <button on.click={drawing.end()}>"Stop drawing"</button>

@@ -85,8 +85,12 @@ test "a newer find has three seconds of its own, and then the page says where th
 type Interruption = regroup | pin | hint | drag | another_lake | reset_in_another_tab | drawing
 
 test "anything else that changes the words does so at once, and a key doesn't bring the news back" {
-  set_time_limit(180s)
+  set_time_limit(300s)
   tab = kraken_with_news()
+
+  // The eels leave the square, or a key would find it again after the reset.
+  for _ in 0..3 { tab.press("left") }
+  expect is_cheering(tab, 6)
   match each(Interruption.all) {
     :regroup => tab.press("r")
     :pin => tab.press("1")
