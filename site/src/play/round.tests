@@ -318,3 +318,31 @@ test "a near miss ends with each eel on its corner of the fit, and stays put the
   expect let_go_at(edit round, pose).starts_with("Get all four eels onto the shore.")
   expect round.school.pose == pose and score(round).0 == 1
 }
+
+// Two diamonds of `wild.diamond.7` that are close together. The second is the first in the logbook.
+const near_diamond = [(-172, -2252), (750, 392), (-1336, 2260), (-2258, -384)]
+const other_diamond = [(-530, -2331), (718, 607), (-1514, 2889), (-2762, -49)]
+
+fn is_on(round: Round, points: [(Int, Int)]) -> Bool {
+  [0, 1, 2, 3].all(eel => {
+    distance(round.school.corner(eel), vector(F64(points[eel].0), F64(points[eel].1))) <= 10.0
+  })
+}
+
+test "a near miss goes to the nearer of two diamonds, once, and the other can still be found" {
+  var round = Round(Place.wild(7, :diamond), Journal {})
+  miss = poses_on(:diamond, [(-181, -2149), (777, 497), (-1297, 2399), (-2255, -247)])[0]
+  _ = let_go_at(edit round, miss)
+  expect score(round) == (1, 8) and is_on(round, near_diamond)
+  _ = let_go_at(edit round, miss)
+  expect score(round) == (1, 8) and round.school.pose == miss
+  _ = let_go_at(edit round, poses_on(:diamond, other_diamond)[0])
+  expect score(round) == (2, 8) and is_on(round, other_diamond)
+}
+
+test "a fit that's within 60 cm of two diamonds is taken for the nearer" {
+  var round = Round(Place.wild(7, :diamond), Journal {})
+  fit = poses_on(:diamond, [(-1320, 2412), (-2325, -272), (-234, -2232), (771, 452)])[0]
+  _ = let_go_at(edit round, fit)
+  expect score(round) == (1, 8) and is_on(round, near_diamond[2..] + near_diamond[..2])
+}
