@@ -44,6 +44,12 @@ pub fn attempt(edit logbook: Logbook, pose: Pose) -> Verdict {
     }
   }
 
+  // Of several that are advertised within 60 cm, the eels take the nearest.
+  claim if result is :charted(at) {
+    spot = if before.knows(pose) { pose } else { settled(before.lake, pose) }
+    if before.knows(spot) { is_closest(before, at, spot) and not before.has_found(spot) }
+  }
+
   claim if result is :charted(at) | :repeat(at) {
     before.entries[at].is_found == (result is :repeat(_))
   }

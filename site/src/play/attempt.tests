@@ -95,12 +95,14 @@ fn plain_distance(formation: Formation, one: Pose, other: Pose) -> F64 {
 fn plain_verdict(logbook: Logbook, pose: Pose) -> Verdict {
   (formation, entries) = (logbook.lake.formation, logbook.entries)
   for spot in [pose, settled(logbook.lake, pose)] {
-    same = entries.map(it => plain_distance(formation, it.pose, spot) <= 600.0)
+    gaps = entries.map(it => plain_distance(formation, it.pose, spot))
     for at, entry in entries {
-      if same[at] and entry.is_found { return :repeat(at) }
+      if gaps[at] <= 600.0 and entry.is_found { return :repeat(at) }
     }
 
-    if same.find(true) is some(at) { return :charted(at) }
+    for at, gap in gaps {
+      if gap <= 600.0 and gaps.all(it => it >= gap) { return :charted(at) }
+    }
   }
 
   distances = entries.map(it => plain_distance(formation, it.pose, pose))
@@ -133,6 +135,12 @@ test "squares along a canal are judged as the model says" (
   for (berth, is_past_it) in tries {
     check_attempt(edit logbook, upright_square(300 * berth + if is_past_it { 1 } else { 0 }))
   }
+}
+
+test "a fit that settles between two advertised ones is taken for the nearer to where it settles" {
+  var logbook = Logbook(canal(), [upright_square(-595), upright_square(590)])
+  pose = upright_square(0, y: 140)
+  expect not logbook.knows(pose) and attempt(edit logbook, pose) == :charted(1)
 }
 
 fn shapes_on_lake_6() -> List<Lake> {

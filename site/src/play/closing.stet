@@ -2,7 +2,7 @@
 import ../rules/formation { Formation, Pose }
 import ../rules/logbook { Logbook, are_alike, every_entry_can_be_found, renaming_is_no_new_find }
 import ../rules/naming { is_renaming, namings, usual_naming }
-import ../rules/near_miss { is_near_miss, is_wriggle }
+import ../rules/near_miss { is_near_miss, is_wriggle, wriggle_squared }
 import ../search/wriggle { shortest_wriggle }
 import ./attempt { is_spent, spent_for_good }
 
@@ -20,11 +20,13 @@ pub fn wriggled(logbook: Logbook, pose: Pose) -> Pose {
     is_wriggle(formation, start, result) and lake.fits(result) and not is_spent(logbook, result)
   }
 
-  // It never fails to reach an advertised fit, whichever eel takes which corner.
+  // It never fails to reach the nearest advertised fit, whichever eel takes which corner.
   claim if is_near_miss(lake, pose) and not logbook.has_found(pose) {
     every entry in logbook.entries {
       every fit in namings(formation, entry.pose) {
-        if is_wriggle(formation, start, fit) { result != pose and logbook.knows(result) }
+        if is_wriggle(formation, start, fit) {
+          result != pose and logbook.knows(result) and is_nearest(logbook, start, result)
+        }
       }
     }
   }
@@ -35,6 +37,20 @@ pub fn wriggled(logbook: Logbook, pose: Pose) -> Pose {
   fit = fit_in_reach(logbook, usual_naming(logbook.lake.formation, pose)) else return pose
   proof an_advertised_fit_in_reach_counts(logbook, pose)
   if is_spent(logbook, fit) { pose } else { fit }
+}
+
+// The fit is an entry's. No entry is a shorter wriggle away, and none that's earlier is as short.
+spec fn is_nearest(logbook: Logbook, start: Pose, fit: Pose) -> Bool {
+  formation = logbook.lake.formation
+  least = wriggle_squared(formation, start, fit)
+  any at in 0..logbook.entries.size {
+    is_renaming(formation, logbook.entries[at].pose, fit) and every i, entry in logbook.entries {
+      every other in namings(formation, entry.pose) {
+        length = wriggle_squared(formation, start, other)
+        least < length or (least == length and at <= i)
+      }
+    }
+  }
 }
 
 // This takes no notice of what has been found, or one near miss could count for one fit after

@@ -100,3 +100,21 @@ test "no near miss along a canal counts twice, whatever is found in between" (
   expect misses.is_empty() or logbook.found_count() > 0
   for pose in misses { expect not is_new_find(let_go(edit logbook, pose)) }
 }
+
+test "a near miss along a canal takes the nearest advertised fit, or in a tie the first" (
+  advertised: [Berth],
+  berth: Berth,
+) {
+  var logbook = Logbook(canal(), advertised.map(it => upright_square(150 * it)))
+  gaps = logbook.entries.map(entry => (entry.pose.x - 150 * berth).abs())
+  least = gaps.min() else return
+  if least > 565 { return }
+  expect let_go(edit logbook, upright_square(150 * berth, y: 200)).entry() == gaps.find(least)
+}
+
+test "a near miss that's halfway between two fits takes the one that was known first" {
+  first = each(-400, 400)
+  logbook = Logbook(canal(), [upright_square(first), upright_square(-first)])
+  expect wriggled(logbook, upright_square(0, y: 200)) == upright_square(first)
+  expect wriggled(logbook, upright_square(-first / 400, y: 200)) == upright_square(-first)
+}

@@ -40,6 +40,21 @@ pub fn is_wriggle(formation: Formation, from: Pose, to: Pose) -> Bool {
   true
 }
 
+// A wriggle is as long as the furthest that any eel moves. This is the square of that.
+pub fn wriggle_squared(formation: Formation, from: Pose, to: Pose) -> Int {
+  claim every limit: Int {
+    (result <= limit) == every eel in 0..4 {
+      formation.corners(from)[eel].distance_squared(formation.corners(to)[eel]) <= limit
+    }
+  }
+
+  (starts, ends) = (formation.corners(from), formation.corners(to))
+  max(
+    max(starts[0].distance_squared(ends[0]), starts[1].distance_squared(ends[1])),
+    max(starts[2].distance_squared(ends[2]), starts[3].distance_squared(ends[3])),
+  )
+}
+
 pub proof fn renamings_miss_alike(lake: Lake, pose: Pose, renamed: Pose) {
   require is_renaming(lake.formation, pose, renamed)
   claim is_near_miss(lake, renamed) == is_near_miss(lake, pose)
