@@ -70,6 +70,8 @@ pub fn attempt(edit logbook: Logbook, pose: Pose) -> Verdict {
   claim is_spent(logbook, pose) and is_new_find(result) == not is_spent(before, pose)
 
   verdict = logbook.record(judged_as(logbook, pose))
+  proof closest.closest_is_alike(before, pose)
+  proof if settled(before.lake, pose) returns snug { closest.closest_is_alike(before, snug) }
   if verdict.entry() is some(at) {
     proof judged_as_a_close_fit(before, pose, logbook.entries[at].pose)
     proof closest.only_a_find_comes_closer(before, logbook, pose)
@@ -78,11 +80,13 @@ pub fn attempt(edit logbook: Logbook, pose: Pose) -> Verdict {
   verdict
 }
 
+// A find within 60 cm comes first, and otherwise it's the closest known fit.
 fn judged_as(logbook: Logbook, pose: Pose) -> Pose {
-  if not logbook.lake.fits(pose) or logbook.knows(pose) { return pose }
-  snug = settled(logbook.lake, pose)
-  if logbook.knows(snug) { return snug }
-  if closest_known(logbook, pose) is some(at) { logbook.entries[at].pose } else { snug }
+  if not logbook.lake.fits(pose) { return pose }
+  snug = if logbook.knows(pose) { pose } else { settled(logbook.lake, pose) }
+  if logbook.has_found(snug) { return snug }
+  spot = if logbook.knows(snug) { snug } else { pose }
+  if closest_known(logbook, spot) is some(at) { logbook.entries[at].pose } else { snug }
 }
 
 // Whichever way a pose is judged, the fit that it's entered as or taken for is within 210 cm of it.
@@ -94,8 +98,12 @@ proof fn judged_as_a_close_fit(logbook: Logbook, pose: Pose, fit: Pose) {
 
   claim is_close(logbook.lake.formation, fit, pose)
 
-  if judged == pose or judged == settled(logbook.lake, pose) {
-    nearby.settling_stays_close(logbook.lake, pose, judged, fit)
+  if not logbook.lake.fits(pose) or logbook.knows(pose) {
+    closest.closest_is_alike(logbook, pose)
+    nearby.settling_stays_close(logbook.lake, pose, pose, fit)
+  } else if settled(logbook.lake, pose) returns snug and (judged == snug or logbook.knows(snug)) {
+    closest.closest_is_alike(logbook, snug)
+    nearby.settling_stays_close(logbook.lake, pose, snug, fit)
   }
 }
 
@@ -144,7 +152,19 @@ proof fn stays_spent(earlier: Logbook, later: Logbook, pose: Pose) {
   require is_spent(earlier, pose) and later.follows(earlier)
   claim is_spent(later, pose)
 
-  closest.only_a_find_comes_closer(earlier, later, pose)
+  if earlier.lake.fits(pose) {
+    closest.closest_is_alike(earlier, pose)
+    if earlier.knows(pose) {
+      prove earlier.has_found(pose)
+      prove later.has_found(pose)
+    } else if later.knows(pose) {
+      prove later.has_found(pose)
+    } else if settled(earlier.lake, pose) returns snug {
+      closest.closest_is_alike(earlier, snug)
+      closest.only_a_find_comes_closer(earlier, later, pose)
+      prove if later.knows(snug) { later.has_found(snug) }
+    }
+  }
 }
 
 proof fn renamings_settle_alike(lake: Lake, pose: Pose, renamed: Pose) {

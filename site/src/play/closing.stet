@@ -1,8 +1,9 @@
 // How the eels close a near miss, when a gesture ends on one.
+import ../rules/closest
 import ../rules/formation { Formation, Pose }
 import ../rules/logbook { Logbook, are_alike, every_entry_can_be_found, renaming_is_no_new_find }
 import ../rules/naming { is_renaming, namings, usual_naming }
-import ../rules/near_miss { is_near_miss, is_wriggle, wriggle_squared }
+import ../rules/near_miss { is_near_miss, is_wriggle, longest_wriggle, wriggle_squared }
 import ../search/wriggle { shortest_wriggle }
 import ./attempt { is_spent, spent_for_good }
 
@@ -33,6 +34,8 @@ pub fn wriggled(logbook: Logbook, pose: Pose) -> Pose {
 
   if not is_near_miss(logbook.lake, pose) or logbook.has_found(pose) { return pose }
 
+  proof the_nearest_is_reached(logbook, start)
+
   // As for settling, rounding could lead another naming somewhere else.
   fit = fit_in_reach(logbook, usual_naming(logbook.lake.formation, pose)) else return pose
   proof an_advertised_fit_in_reach_counts(logbook, pose)
@@ -56,18 +59,43 @@ spec fn is_nearest(logbook: Logbook, start: Pose, fit: Pose) -> Bool {
 // This takes no notice of what has been found, or one near miss could count for one fit after
 // another.
 fn fit_in_reach(logbook: Logbook, start: Pose) -> Pose? {
+  claim if result is some(fit) { is_wriggle(logbook.lake.formation, start, fit) }
+
   at = entry_in_reach(logbook, start) else return shortest_wriggle(logbook.lake, start)
-  naming_in_reach(logbook.lake.formation, logbook.entries[at].pose, start)
+  nearest_naming(logbook.lake.formation, logbook.entries[at].pose, start)
 }
 
+// The entry that's the shortest wriggle away, and in a tie the first.
 fn entry_in_reach(logbook: Logbook, start: Pose) -> Size? {
-  logbook.entries.find_where(
-    it => naming_in_reach(logbook.lake.formation, it.pose, start) is not none
-  )
+  spec formation = logbook.lake.formation
+  claim (result is none)
+    == every entry in logbook.entries { way_to(formation, entry.pose, start) > 600 * 600 }
+  claim if result is some(at) {
+    at < logbook.entries.size and every i, entry in logbook.entries {
+      least = way_to(formation, logbook.entries[at].pose, start)
+      length = way_to(formation, entry.pose, start)
+      least <= 600 * 600 and (least < length or (least == length and at <= i))
+    }
+  }
+
+  lengths = logbook.entries.map(it => way_to(logbook.lake.formation, it.pose, start))
+  least = try lengths.min()
+  if least <= longest_wriggle * longest_wriggle { lengths.find(least) } else { none }
 }
 
-fn naming_in_reach(formation: Formation, fit: Pose, start: Pose) -> Pose? {
-  namings(formation, fit).first_where(it => is_wriggle(formation, start, it))
+// The square of the shortest wriggle to a fit, whichever eel takes which corner.
+fn way_to(formation: Formation, fit: Pose, start: Pose) -> Int {
+  wriggle_squared(formation, start, nearest_naming(formation, fit, start))
+}
+
+fn nearest_naming(formation: Formation, fit: Pose, start: Pose) -> Pose {
+  claim is_renaming(formation, fit, result)
+  claim every other in namings(formation, fit) {
+    wriggle_squared(formation, start, result) <= wriggle_squared(formation, start, other)
+  }
+
+  namings(formation, fit).min_by(it => wriggle_squared(formation, start, it))
+    else panic("a pose names itself")
 }
 
 // Once a gesture has ended on a pose, ending another on it, or on any renaming of it, counts
@@ -110,6 +138,23 @@ proof fn finds_elsewhere_change_nothing(earlier: Logbook, later: Logbook, pose: 
   prove entry_in_reach(later, start) == entry_in_reach(earlier, start)
 }
 
+proof fn the_nearest_is_reached(logbook: Logbook, start: Pose) {
+  spec formation = logbook.lake.formation
+  claim if entry_in_reach(logbook, start) is none {
+    every entry in logbook.entries {
+      every fit in namings(formation, entry.pose) { not is_wriggle(formation, start, fit) }
+    }
+  } else {
+    fit_in_reach(logbook, start) is some(fit) and is_nearest(logbook, start, fit)
+  }
+
+  prove every entry in logbook.entries {
+    every fit in namings(formation, entry.pose) {
+      way_to(formation, entry.pose, start) <= wriggle_squared(formation, start, fit)
+    }
+  }
+}
+
 proof fn an_advertised_fit_in_reach_counts(logbook: Logbook, pose: Pose) {
   spec start = usual_naming(logbook.lake.formation, pose)
 
@@ -125,18 +170,17 @@ proof fn an_advertised_fit_in_reach_counts(logbook: Logbook, pose: Pose) {
     every_entry_can_be_found(logbook, at)
     naming.renamings_fit_alike(logbook.lake, known, fit)
     renaming_is_no_new_find(logbook, known, fit)
+    closest.closest_is_alike(logbook, fit)
   }
 }
 
 proof fn a_fit_in_reach_is_alike(formation: Formation, known: Pose, pose: Pose) {
   spec start = usual_naming(formation, pose)
+  spec fit = nearest_naming(formation, known, start)
 
-  require naming_in_reach(formation, known, start) is not none
+  require is_wriggle(formation, start, fit)
 
   claim are_alike(formation, known, pose)
 
-  if naming_in_reach(formation, known, start) is some(fit) {
-    prove is_renaming(formation, known, fit)
-    logbook.close_fits_are_one(formation, fit, start)
-  }
+  logbook.close_fits_are_one(formation, fit, start)
 }

@@ -1,6 +1,6 @@
 // No rule can always say where one loose fit ends, so a fit is taken for a known one that's close.
 import ./formation { Formation, Pose }
-import ./logbook { Logbook }
+import ./logbook { Logbook, are_alike, every_entry_can_be_found }
 import ./naming { is_renaming }
 import ./nearby { is_close }
 import ./point { Point }
@@ -67,6 +67,25 @@ pub fn closest_known(logbook: Logbook, pose: Pose) -> Size? {
   distances = logbook.entries.map(it => distance_squared(logbook.lake.formation, it.pose, pose))
   least = try distances.min()
   if least <= too_like * too_like { distances.find(least) } else { none }
+}
+
+// If any known fit is within 60 cm, so is the closest. It's a find only if one is that near.
+pub proof fn closest_is_alike(logbook: Logbook, pose: Pose) {
+  claim if logbook.knows(pose) {
+    closest_known(logbook, pose) is some(at)
+      and are_alike(logbook.lake.formation, logbook.entries[at].pose, pose)
+      and (logbook.has_found(pose) or not logbook.has_found(logbook.entries[at].pose))
+  }
+
+  formation = logbook.lake.formation
+  prove every entry in logbook.entries {
+    are_alike(formation, entry.pose, pose)
+      == (distance_squared(formation, entry.pose, pose) <= 600 * 600)
+  }
+
+  if closest_known(logbook, pose) is some(at) and not logbook.entries[at].is_found {
+    every_entry_can_be_found(logbook, at)
+  }
 }
 
 // As play goes on, the fit that a pose is taken for can only give way to one that has been found.

@@ -104,7 +104,8 @@ pub spec fn Logbook.follows(self, earlier: Logbook) -> Bool {
     and every i in earlier.entries.size..@entries.size { @entries[i].is_found }
 }
 
-// Judges a pose, and counts it if it's a fit that hasn't been found before.
+// Judges a pose, and counts it if it's a fit that hasn't been found before. Of two entries that
+// it's like, this takes the first, so in play `attempt` passes the pose of the one that it means.
 pub fn Logbook.record(edit self, pose: Pose) -> Verdict {
   spec is_new = (old @lake).fits(pose) and not (old self).has_found(pose)
   claim @follows(old self)

@@ -33,6 +33,8 @@ pub fn is_wriggle(formation: Formation, from: Pose, to: Pose) -> Bool {
     formation.corners(from)[eel].distance_squared(formation.corners(to)[eel]) <= 600 * 600
   }
 
+  claim result == (wriggle_squared(formation, from, to) <= 600 * 600)
+
   for eel, start in formation.corners(from) {
     if not start.is_within(longest_wriggle, formation.corners(to)[eel]) { return false }
   }
