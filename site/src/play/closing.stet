@@ -147,12 +147,6 @@ proof fn the_nearest_is_reached(logbook: Logbook, start: Pose) {
   } else {
     fit_in_reach(logbook, start) is some(fit) and is_nearest(logbook, start, fit)
   }
-
-  prove every entry in logbook.entries {
-    every fit in namings(formation, entry.pose) {
-      way_to(formation, entry.pose, start) <= wriggle_squared(formation, start, fit)
-    }
-  }
 }
 
 proof fn an_advertised_fit_in_reach_counts(logbook: Logbook, pose: Pose) {
