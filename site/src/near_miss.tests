@@ -176,6 +176,19 @@ test "a shape's near miss is closed too" {
     == [0, 1, 2, 3]
 }
 
+test "the eels swim onto the diamond that was lined up, from a near miss or from a fit" {
+  set_time_limit(120s)
+  tab = open_game("/?lake=wild.diamond.7")
+  (from, to) = each(
+    ([(-181, -2149), (777, 497), (-1297, 2399), (-2255, -247)], [0, 1, 2, 3]),
+    ([(-1320, 2412), (-2325, -272), (-234, -2232), (771, 452)], [2, 3, 0, 1]),
+  )
+
+  play(tab, places(from), formation: :diamond)
+  expect tally(tab) == "Found 1 of 8 diamonds"
+  expect eels_at(tab, places([(-172, -2252), (750, 392), (-1336, 2260), (-2258, -384)])) == to
+}
+
 test "How to play tells of the wriggle" {
   tab = open_game()
   tab.click("How to play")
