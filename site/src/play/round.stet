@@ -100,11 +100,15 @@ pub fn Round.ask_for_hint(edit self) {
   }
 }
 
-// Each other finger that held the eels still does, in a gesture that can be taken back as far.
+// Each other finger that held the eels still does, in a gesture that can be taken back as far, and
+// that hasn't turned into a tap.
 spec fn Round.is_still_held(self, earlier: Round, but: Int) -> Bool {
   every id: Int {
     if id != but and earlier.grip is some(held) and held.has(id) {
-      @grip is some(grip) and grip.has(id) and identical(grip.before, held.before)
+      @grip is some(grip)
+        and grip.has(id)
+        and identical(grip.before, held.before)
+        and (grip.tapped_eel() is none or held.tapped_eel() is not none)
     }
   }
 }
