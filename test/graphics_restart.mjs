@@ -16,10 +16,13 @@ const crashes = process.argv.includes("--crash");
 
 const types = { ".html": "text/html", ".js": "text/javascript", ".css": "text/css" };
 const server = createServer(async (request, response) => {
-  const path = new URL(request.url, process.env.URL).pathname.replace(/\/$/, "/index.html");
+  const path = new URL(request.url, origin).pathname.replace(/\/$/, "/index.html");
   const body = await readFile(join(process.env.SITE, path)).catch(() => null);
   response.writeHead(body ? 200 : 404, { "content-type": types[extname(path)] ?? "" }).end(body);
-}).listen(process.env.PORT, "127.0.0.1");
+});
+
+await once(server.listen(0, "127.0.0.1"), "listening");
+const origin = `http://127.0.0.1:${server.address().port}`;
 
 // A crash only loses a canvas that's accelerated, so software stands in for the graphics card.
 const acceleration = [
@@ -81,7 +84,7 @@ const isPainted = picture => picture.some(it => it > 0);
 async function open(address, width) {
   const screen = { width, height: 800, deviceScaleFactor: 1, mobile: false };
   await send("Emulation.setDeviceMetricsOverride", screen);
-  await send("Page.navigate", { url: new URL(address, process.env.URL).href });
+  await send("Page.navigate", { url: origin + address });
   await until("the lake is painted", async () => {
     const all = await pictures();
     return all.length > 0 && all.every(isPainted);
