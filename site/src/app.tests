@@ -4,7 +4,7 @@ import ./geometry/plane { vector }
 import ./lakes/voyage { Stop }
 import ./player {
   answers, caption, carry, carry_to, color_at, drag, eels_at, gaps, lanterns, open_game,
-  open_on_touch_screen, pixel_of, play, point_at, start, tally,
+  open_on_touch_screen, play, point_at, put_finger, slide_finger, start, tally,
 }
 import ./rules/formation { Pose }
 
@@ -143,9 +143,8 @@ test "the page fits a small phone, and a finger can play it" {
   expect not tab.overflows_horizontally(css("html"))
   square = answers(Stop.nursery.lake())[0]
   for eel in [0, 2] {
-    (from, to) = (pixel_of(tab, start[eel]), pixel_of(tab, square[eel]))
-    tab.finger_down(css("#water"), from.x, from.y)
-    tab.finger_move(css("#water"), to.x, to.y)
+    put_finger(tab, 1, start[eel])
+    slide_finger(tab, 1, square[eel])
     tab.finger_up()
   }
 

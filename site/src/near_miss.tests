@@ -5,14 +5,13 @@ import ./geometry/plane { Vector, vector }
 import ./lakes/voyage { Stop }
 import ./play/school { School }
 import ./player {
-  caption, carry, carry_to, drag, eels_at, gaps, open_game, open_on_touch_screen, pixel_of, play,
-  start, tally,
+  caption, carry, carry_to, drag, eels_at, gaps, open_game, open_on_touch_screen, play, put_finger,
+  slide_finger, start, tally,
 }
 import ./rules/formation { Formation }
+import ./samples { places }
 
 with test_tabs
-
-fn places(points: [(Int, Int)]) -> List<Vector> { points.map(((x, y)) => vector(F64(x), F64(y))) }
 
 fn tap_the_water(tab: BrowserTab) { drag(tab, vector(0.0, 0.0), vector(0.0, 0.0)) }
 
@@ -72,20 +71,9 @@ test "a miss of 11 cm stays put, and a key brings it near, but only a tap closes
   expect tally(tab) == "Found 1 of 3 diamonds" and eels_at(tab, first_diamond()) == [0, 1, 2, 3]
 }
 
-fn put_finger(tab: BrowserTab, finger: Int, place: Vector) {
-  pixel = pixel_of(tab, place)
-  tab.finger_down(css("#water"), pixel.x, pixel.y, finger: finger)
-}
-
-fn slide_finger(tab: BrowserTab, finger: Int, place: Vector) {
-  pixel = pixel_of(tab, place)
-  tab.finger_move(css("#water"), pixel.x, pixel.y, finger: finger)
-}
-
 test "a pinch on a phone closes a miss that has all four eels outside the band, once it's over" {
   set_time_limit(120s)
-  tab = open_on_touch_screen("/?lake=kraken")
-  tab.resize(390, 800)
+  tab = open_on_touch_screen("/?lake=kraken", size: (390, 800))
   miss = places([(3014, -2964), (2350, -772), (158, -1436), (822, -3628)])
 
   // A pinch about the formation's middle takes each eel along with the finger that's on it.
@@ -104,8 +92,7 @@ test "a pinch on a phone closes a miss that has all four eels outside the band, 
 
 test "a brush of a second finger doesn't take a near miss from the finger that holds it" {
   set_time_limit(120s)
-  tab = open_on_touch_screen("/")
-  tab.resize(390, 800)
+  tab = open_on_touch_screen("/", size: (390, 800))
   put_finger(tab, 1, start[0])
   slide_finger(tab, 1, vector(2666.0, 1108.0))
   tab.finger_up()

@@ -8,6 +8,7 @@ import ./lakes/place { Place }
 import ./play/school { School }
 import ./rules/formation { Formation, Pose }
 import ./rules/lake { Lake }
+import ./samples { poses_on }
 import ./search/survey { survey }
 
 // Few frames are needed, and each one is slow in a browser that has no graphics card.
@@ -18,16 +19,21 @@ pub fn open_game(address: Str = "/") -> BrowserTab {
   tab
 }
 
-pub fn open_on_touch_screen(address: Str) -> BrowserTab {
+pub fn open_on_touch_screen(address: Str, size: (Int, Int)? = none) -> BrowserTab {
   tab = open_blank_tab()
   tab.add_touch_screen()
   tab.set_frame_rate(4)
+  if size is some((width, height)) { tab.resize(width, height) }
   tab.visit(address)
   tab
 }
 
+pub fn place_in_address(tab: BrowserTab) -> Place {
+  Place.from_code(tab.address().strip_prefix("/?lake=") else "") else panic("no lake")
+}
+
 // The 10 m of seabed fill the shorter side of the picture.
-pub fn pixel_of(tab: BrowserTab, place: Vector) -> Vector {
+fn pixel_of(tab: BrowserTab, place: Vector) -> Vector {
   box = tab.bounding_box(css(".stage"))
   vector(box.width, box.height) / 2.0 + place * (min(box.width, box.height) / 10_000.0)
 }
@@ -52,6 +58,16 @@ pub fn carry(tab: BrowserTab, from: Vector, to: Vector) {
 pub fn drag(tab: BrowserTab, from: Vector, to: Vector) {
   carry(tab, from, to)
   tab.pointer_up()
+}
+
+pub fn put_finger(tab: BrowserTab, finger: Int, place: Vector) {
+  pixel = pixel_of(tab, place)
+  tab.finger_down(css("#water"), pixel.x, pixel.y, finger: finger)
+}
+
+pub fn slide_finger(tab: BrowserTab, finger: Int, place: Vector) {
+  pixel = pixel_of(tab, place)
+  tab.finger_move(css("#water"), pixel.x, pixel.y, finger: finger)
 }
 
 // Where the eels of a square begin.
@@ -101,6 +117,12 @@ pub fn carry_to(tab: BrowserTab, first: Vector, third: Vector, formation: Format
 pub fn play(tab: BrowserTab, corners: [Vector], formation: Formation = :square) {
   carry_to(tab, corners[0], corners[2], formation: formation)
   tab.pointer_up()
+}
+
+// Lets go on four corners, with whichever eels the formation needs on them.
+pub fn play_on(tab: BrowserTab, formation: Formation, points: [(Int, Int)]) {
+  pose = poses_on(formation, points).first() else panic("it doesn't have these corners")
+  play(tab, Placement.of(pose).corners(formation), formation: formation)
 }
 
 // Writes the journal as another tab would, and says that the lake is complete.

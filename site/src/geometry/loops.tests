@@ -1,21 +1,20 @@
+import ../samples { places }
 import ./coast { Coast }
 import ./plane { vector }
 
-fn loop_of(points: [(F64, F64)]) -> List<Vector> { points.map(((x, y)) => vector(x, y)) }
-
 test "area is the same in either direction" {
-  triangle = loop_of([(0.0, 0.0), (4.0, 0.0), (4.0, 3.0)])
+  triangle = places([(0, 0), (4, 0), (4, 3)])
   expect area(triangle) == 6.0 and area(triangle.reversed()) == 6.0
 }
 
 test "a bow tie crosses itself, even on its closing stretch, and a box doesn't" {
-  expect find_crossing(loop_of([(0.0, 0.0), (2.0, 2.0), (2.0, 0.0), (0.0, 2.0)])) == (0, 2)
-  expect find_crossing(loop_of([(0.0, 0.0), (2.0, 0.0), (0.0, 2.0), (2.0, 2.0)])) == (1, 3)
-  expect find_crossing(loop_of([(0.0, 0.0), (2.0, 0.0), (2.0, 2.0), (0.0, 2.0)])) is none
+  expect find_crossing(places([(0, 0), (2, 2), (2, 0), (0, 2)])) == (0, 2)
+  expect find_crossing(places([(0, 0), (2, 0), (0, 2), (2, 2)])) == (1, 3)
+  expect find_crossing(places([(0, 0), (2, 0), (2, 2), (0, 2)])) is none
 }
 
 test "rounding a box cuts off its four corners" {
-  expect area(rounded(loop_of([(0.0, 0.0), (4.0, 0.0), (4.0, 4.0), (0.0, 4.0)]))) == 14.0
+  expect area(rounded(places([(0, 0), (4, 0), (4, 4), (0, 4)]))) == 14.0
 }
 
 type Span = Int where 2 <= it <= 9
@@ -49,6 +48,6 @@ test "a loop isn't cut short where a straight line passes through its crossing" 
 }
 
 test "a triangle with many points on each side doesn't cross itself" (width: Span, height: Span) {
-  corners = loop_of([(0.0, 0.0), (F64(width), 1.0), (1.0, F64(height))])
+  corners = places([(0, 0), (width, 1), (1, height)])
   expect find_crossing(Coast(corners).spaced(200)) is none
 }

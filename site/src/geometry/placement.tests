@@ -1,5 +1,5 @@
 import ../rules/paper { Layout }
-import ../rules/samples { five_and }
+import ../samples { five_and }
 import ./plane { distance, vector_to }
 
 test "a placement has the same corners as its pose" (layout: Layout, pose: Pose) {

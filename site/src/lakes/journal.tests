@@ -1,4 +1,4 @@
-import ../rules/samples { canal, upright_square }
+import ../samples { canal, upright_square }
 
 const here = Place.stop(:nursery)
 

@@ -1,7 +1,7 @@
 import ../geometry/coast { Coast }
 import ../rules/formation { Pose }
 import ../rules/paper { Layout }
-import ../rules/samples { dart, made, parallelogram, wedge }
+import ../samples { dart, made, parallelogram, wedge }
 
 test "a place's code leads back to it" (stop: Stop, seed: u32) {
   formation = each(built_in)

@@ -1,4 +1,4 @@
-import ../rules/samples { dart, made, wedge }
+import ../samples { dart, made, wedge }
 
 test "the newest five shapes are kept, newest first" {
   shapes = [-3, -2, -1, 1, 2, 3].map(x => made([(0, -3), (3, 0), (x, 3), (-3, -1)]))

@@ -1,32 +1,29 @@
 import math { tau }
 import random
 import ../geometry/plane { heading, vector }
+import ../samples { places }
 import ./generator { generate_shore }
-
-fn stroke_of(points: [(Int, Int)]) -> List<Vector> {
-  points.map(((x, y)) => vector(F64(x), F64(y)))
-}
 
 fn square_meters(sketch: Sketch) -> F64 { area(Coast.of(sketch.shore()).points) / 1.0e6 }
 
 test "an open stroke is closed, and enlarged to fill the seabed" {
-  sketch = Sketch.from_stroke(stroke_of([(0, 0), (2000, 0), (2000, 1000), (0, 1000)]))
+  sketch = Sketch.from_stroke(places([(0, 0), (2000, 0), (2000, 1000), (0, 1000)]))
   expect square_meters(sketch).is_near(8.6 * 4.3, 0.4)
 }
 
 test "a stroke that overshoots its start loses the loose ends" {
-  stroke = stroke_of([(-900, 0), (2000, 0), (2000, 2000), (0, 2000), (0, -900)])
+  stroke = places([(-900, 0), (2000, 0), (2000, 2000), (0, 2000), (0, -900)])
   expect square_meters(Sketch.from_stroke(stroke)).is_near(8.6 * 8.6, 1.0)
 }
 
 test "a figure of eight keeps its larger loop" {
-  stroke = stroke_of([(-1000, -500), (4000, 2000), (4000, -2000), (-1000, 500)])
+  stroke = places([(-1000, -500), (4000, 2000), (4000, -2000), (-1000, 500)])
   expect square_meters(Sketch.from_stroke(stroke)).is_near(8.6 * 8.6 / 2.0, 1.5)
 }
 
 test "a stroke with three loops keeps the largest, and not the smallest" {
   // The loops are a triangle of 1.8 m², a rhombus of 6 m² and a triangle of 4.5 m².
-  stroke = stroke_of([
+  stroke = places([
     (4500, -1500), (4500, 1500), (1500, 0), (-500, -1500), (-2500, 0), (-4500, 900), (-4500, -900),
     (-2500, 0), (-500, 1500), (1500, 0),
   ])
@@ -37,16 +34,16 @@ test "a stroke with three loops keeps the largest, and not the smallest" {
 
 test "a dot, a line and a sliver are refused" {
   expect Sketch.from_stroke([]) fails Flaw.too_small
-  expect Sketch.from_stroke(stroke_of([(0, 0), (300, 0), (0, 300)])) fails Flaw.too_small
-  expect Sketch.from_stroke(stroke_of([(0, 0), (4000, 0)])) fails Flaw.too_thin
-  expect Sketch.from_stroke(stroke_of([(0, 0), (8000, 0), (4000, 500)])) fails Flaw.too_thin
+  expect Sketch.from_stroke(places([(0, 0), (300, 0), (0, 300)])) fails Flaw.too_small
+  expect Sketch.from_stroke(places([(0, 0), (4000, 0)])) fails Flaw.too_thin
+  expect Sketch.from_stroke(places([(0, 0), (8000, 0), (4000, 500)])) fails Flaw.too_thin
 }
 
 // Each tooth is 7 m long, 50 cm wide and 50 cm from the next.
 fn comb(teeth: Size) -> List<Vector> {
   lefts = List.filled_by(teeth, i => 1000 * i)
   edge = lefts.flat_map(x => [(x, 7000), (x, 0), (x + 500, 0), (x + 500, 7000)])
-  stroke_of(edge + [(1000 * teeth - 500, 7500), (0, 7500)])
+  places(edge + [(1000 * teeth - 500, 7500), (0, 7500)])
 }
 
 // Goes once round a loop, and then on along its beginning for this share of a lap.
@@ -69,8 +66,8 @@ test "a comb of eight teeth is too long, however far it runs past its start" {
 
 test "a puddle and a sliver are refused, however many times the stroke goes round" {
   share = each(0.1, 0.5, 1.0, 3.0)
-  puddle = stroke_of([(0, 0), (900, 0), (900, 900), (0, 900)])
-  sliver = stroke_of([(0, 0), (8000, 0), (8000, 400), (0, 400)])
+  puddle = places([(0, 0), (900, 0), (900, 900), (0, 900)])
+  sliver = places([(0, 0), (8000, 0), (8000, 400), (0, 400)])
   expect Sketch.from_stroke(overrunning(puddle, share)) fails Flaw.too_small
   expect Sketch.from_stroke(overrunning(sliver, share)) fails Flaw.too_thin
 }
@@ -88,7 +85,7 @@ type Side = Int where 6 <= it <= 24
 type Corner = Int where 0 <= it <= 3
 
 fn box(across: Side, down: Side, first: Corner, is_clockwise: Bool) -> List<Vector> {
-  ring = stroke_of([(0, 0), (across, 0), (across, down), (0, down)]).map(it => it * 200.0)
+  ring = places([(0, 0), (across, 0), (across, down), (0, down)]).map(it => it * 200.0)
   corners = ring[first..] + ring[..first]
   if is_clockwise { corners } else { corners.reversed() }
 }
@@ -123,7 +120,7 @@ test "a box that's gone round eleven times keeps its corners" {
 
 test "a horseshoe isn't filled in by the line from the stroke's end back to its start" {
   set_time_limit(120s)
-  ring = stroke_of([
+  ring = places([
     (0, 0), (4000, 0), (4000, 4000), (3000, 4000), (3000, 1000), (1000, 1000), (1000, 4000),
     (0, 4000),
   ])
@@ -134,8 +131,8 @@ test "a horseshoe isn't filled in by the line from the stroke's end back to its 
 }
 
 test "a small loop that overlaps itself doesn't hide a larger one that's drawn after it" {
-  small = overrunning(stroke_of([(0, 0), (1000, 0), (1000, 1000), (0, 1000)]), 0.125)
-  stroke = small + stroke_of([(500, -4000), (-3500, -4000), (-3500, 0), (0, 0)])
+  small = overrunning(places([(0, 0), (1000, 0), (1000, 1000), (0, 1000)]), 0.125)
+  stroke = small + places([(500, -4000), (-3500, -4000), (-3500, 0), (0, 0)])
   expect square_meters(Sketch.from_stroke(stroke)).is_near(8.6 * 8.6, 1.0)
 }
 
@@ -176,7 +173,7 @@ test "a loop that's short enough is never too tangled" (points: FewCorners) {
 }
 
 test "a sharp fold that would cross itself once it's rounded off still makes a lake" {
-  sketch = Sketch.from_stroke(stroke_of([(0, 0), (0, 30), (-112, 0), (1, 1000)]))
+  sketch = Sketch.from_stroke(places([(0, 0), (0, 30), (-112, 0), (1, 1000)]))
   expect square_meters(sketch).is_near(4.0, 0.5)
 }
 
@@ -192,7 +189,7 @@ test "a code that's cut short anywhere is refused" {
 }
 
 test "a code for a shore that crosses itself is refused" {
-  bow_tie = stroke_of([(-1000, -500), (4000, 4000), (4000, -4000), (-1000, 500), (-4000, 0)])
+  bow_tie = places([(-1000, -500), (4000, 4000), (4000, -4000), (-1000, 500), (-4000, 0)])
   expect Sketch.from_code(Sketch { outline: Coast(Coast(bow_tie).spaced(40)).to_shore() }.code())
     is none
 }

@@ -1,11 +1,10 @@
 import math { tau }
 import random
 import ../geometry/plane { heading }
-import ../lakes/place { Place }
 import ../lakes/voyage { Stop }
 import ../rules/formation { Formation }
 import ../rules/naming { namings }
-import ../rules/samples { canal, dart, parallelogram, upright_square, wedge }
+import ../samples { canal, upright_square, voyage_and_shapes }
 import ../search/survey { survey }
 
 test "every advertised fit of the voyage counts, from wherever within reach it's tried" {
@@ -143,13 +142,9 @@ test "a fit that settles between two advertised ones is taken for the nearer to 
   expect not logbook.knows(pose) and attempt(edit logbook, pose) == :charted(1)
 }
 
-fn shapes_on_lake_6() -> List<Lake> {
-  [wedge(), parallelogram(), dart()].map(shape => Place.wild(6, shape).lake())
-}
-
 test "a player who edges along the voyage's fits, or a shape's, is judged as the model says" {
   set_time_limit(120s)
-  var logbook = survey(each(Stop.all.map(it => it.lake()) + shapes_on_lake_6()))
+  var logbook = survey(each(voyage_and_shapes()))
   var rng = random.new(1)
   for entry in copy logbook.entries {
     var pose = entry.pose

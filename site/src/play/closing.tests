@@ -1,9 +1,6 @@
 import random
-import ../lakes/place { Place }
-import ../lakes/voyage { Stop }
-import ../rules/lake { Lake }
 import ../rules/logbook { Verdict }
-import ../rules/samples { canal, dart, parallelogram, upright_square }
+import ../samples { canal, upright_square, voyage_and_shapes }
 import ../search/survey { survey }
 import ./attempt { attempt, is_new_find }
 
@@ -58,13 +55,9 @@ test "a near miss that's too small grows into a fit, if there's one to be had" {
     == Pose { ..pose, y: 100 }
 }
 
-fn lakes() -> List<Lake> {
-  Stop.all.map(it => it.lake()) + [parallelogram(), dart()].map(it => Place.wild(6, it).lake())
-}
-
 test "near misses round each advertised fit find it, and then count nothing under any naming" {
   set_time_limit(120s)
-  charted = survey(each(lakes()))
+  charted = survey(each(voyage_and_shapes()))
   var rng = random.new(1)
   for at, entry in charted.entries {
     var tries = 0

@@ -2,7 +2,7 @@ import ../geometry/coast { Coast }
 import ../geometry/plane { vector }
 import ../lakes/journal { Journal }
 import ../lakes/place { Place }
-import ../rules/samples { canal, upright_square }
+import ../samples { canal, upright_square }
 import ./attempt { attempt }
 import ./grip { Touch }
 import ./round { Round }

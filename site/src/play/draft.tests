@@ -1,6 +1,6 @@
 import ../geometry/plane { vector }
 import ../rules/formation { pegs }
-import ../rules/samples { laid }
+import ../samples { laid }
 
 fn square() -> Draft { Draft(pegs(:square)) }
 

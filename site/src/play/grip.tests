@@ -1,6 +1,6 @@
 import ../geometry/plane { vector }
 import ../rules/formation { Pose }
-import ../rules/samples { canal, upright_square }
+import ../samples { canal, upright_square }
 
 fn banks() -> Coast { Coast.of(canal().shore) }
 

@@ -1,4 +1,4 @@
-import ../rules/samples { canal, upright_square }
+import ../samples { canal, upright_square }
 
 test "a hint is for the nearest fit that's left" {
   (left, right) = (upright_square(-2000), upright_square(2000))

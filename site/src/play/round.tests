@@ -1,10 +1,9 @@
-import ../geometry/placement { Placement }
 import ../geometry/plane { distance, vector }
 import ../lakes/journal { Page }
-import ../rules/formation { Formation, Pose }
+import ../rules/formation { Pose }
 import ../rules/naming { namings }
 import ../rules/near_miss { is_near_miss }
-import ../rules/samples { dart, made, parallelogram, wedge }
+import ../samples { dart, made, parallelogram, places, poses_on, wedge }
 import ./coach { advice }
 
 fn touch(at: Vector) -> Touch { Touch { id: 1, at, pixel: 10.0 } }
@@ -115,15 +114,6 @@ test "a saved find stays, though it's within 210 cm of another" {
   round = finished_manta(others: [pose_of(-901, 43, 1034, 997)])
   expect score(round) == (7, 7)
   expect round.reloaded(Journal {})?.logbook == round.logbook
-}
-
-// Every pose that has an eel within a centimeter of each of these corners.
-fn poses_on(formation: Formation, points: [(Int, Int)]) -> List<Pose> {
-  corners = points.map(((x, y)) => vector(F64(x), F64(y)))
-  [0, 1, 2, 3]
-    .map(i => Placement.through(formation, (0, corners[i]), (2, corners[(i + 2) % 4])))
-    .filter(it => it.corners(formation).all(eel => corners.any(at => distance(eel, at) <= 10.0)))
-    .filter_map(it => it.to_pose())
 }
 
 test "a shape and its mirror image each fit their own corners, and keep their own finds" {
@@ -311,10 +301,7 @@ test "a near miss ends with each eel on its corner of the fit, and stays put the
   pose = poses_on(lake.formation, miss)[0]
   expect lake.formation.corners(pose).map(it => lake.shore.gap_in_centimeters(it)) == gaps
   expect let_go_at(edit round, pose).starts_with("You found a {lake.formation.name()}!")
-  for eel in 0..4 {
-    expect distance(round.school.corner(eel), vector(F64(fit[eel].0), F64(fit[eel].1))) <= 10.0
-  }
-
+  expect is_on(round, fit)
   expect let_go_at(edit round, pose).starts_with("Get all four eels onto the shore.")
   expect round.school.pose == pose and score(round).0 == 1
 }
@@ -324,9 +311,7 @@ const near_diamond = [(-172, -2252), (750, 392), (-1336, 2260), (-2258, -384)]
 const other_diamond = [(-530, -2331), (718, 607), (-1514, 2889), (-2762, -49)]
 
 fn is_on(round: Round, points: [(Int, Int)]) -> Bool {
-  [0, 1, 2, 3].all(eel => {
-    distance(round.school.corner(eel), vector(F64(points[eel].0), F64(points[eel].1))) <= 10.0
-  })
+  [0, 1, 2, 3].all(eel => distance(round.school.corner(eel), places(points)[eel]) <= 10.0)
 }
 
 test "a near miss goes to the nearer of two diamonds, once, and the other can still be found" {

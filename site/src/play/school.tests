@@ -3,7 +3,7 @@ import ../lakes/voyage { Stop }
 import ../rules/formation { built_in }
 import ../rules/lake { Lake }
 import ../rules/paper { Layout }
-import ../rules/samples { canal, dart, five_and, made, upright_square }
+import ../samples { canal, dart, five_and, made, upright_square }
 
 // The canal's banks are at y = ±1500, and the square's corners start at (±1000, ±1000).
 fn banks() -> Coast { Coast.of(canal(height: 3000).shore) }

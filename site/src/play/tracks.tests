@@ -1,6 +1,6 @@
 import ../geometry/plane { distance, vector }
 import ../lakes/voyage { Stop }
-import ../rules/samples { canal, dart, wedge }
+import ../samples { canal, dart, wedge }
 import ./school { School }
 
 test "a square's tracks are the shore turned by a quarter, and by an eighth at √2 times the size" {

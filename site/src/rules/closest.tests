@@ -1,4 +1,4 @@
-import ./samples { canal, upright_square }
+import ../samples { canal, upright_square }
 
 test "the distance between two fits is the same from either, though one way may be shorter" {
   // The small square's corners are all within 113 cm of the large one's corner at (2 m, 2 m).

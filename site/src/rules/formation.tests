@@ -1,4 +1,4 @@
-import ./samples { dart, laid, made, wedge }
+import ../samples { dart, laid, made, wedge }
 
 const upright = Pose { x: 0, y: 0, step_x: 100, step_y: 0 }
 

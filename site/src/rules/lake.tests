@@ -1,4 +1,4 @@
-import ./samples { canal, upright_square }
+import ../samples { canal, upright_square }
 
 test "a square fits up to the very edge of the reach" {
   expect canal().fits(upright_square(0, y: 150))

@@ -1,4 +1,4 @@
-import ./samples { canal, upright_square }
+import ../samples { canal, upright_square }
 
 // The same square, with each eel moved on to the next corner.
 fn quarter_turn(pose: Pose) -> Pose { Pose { ..pose, step_x: -pose.step_y, step_y: pose.step_x } }

@@ -1,6 +1,6 @@
 import ./formation { built_in }
 import ./paper { Layout }
-import ./samples { dart, made, parallelogram, wedge }
+import ../samples { dart, made, parallelogram, wedge }
 
 const tilted = Pose { x: 300, y: -200, step_x: 1000, step_y: 450 }
 

@@ -1,4 +1,4 @@
-import ./samples { canal, upright_square }
+import ../samples { canal, upright_square }
 
 test "where the reach is 15 cm, a near miss is from 16 to 25 cm by the panel's figures" {
   misses = [0, 150, 151, 250, 251].map(y => is_near_miss(canal(), upright_square(0, y: y)))

@@ -1,4 +1,4 @@
-import ./samples { canal, lake_of, upright_square }
+import ../samples { canal, lake_of, upright_square }
 
 test "the way from one pose to another is straight" {
   to = Pose { x: 640, y: -320, step_x: 1064, step_y: 128 }

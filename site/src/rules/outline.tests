@@ -1,4 +1,4 @@
-import ./samples { laid }
+import ../samples { laid }
 
 fn wedge() -> Layout { laid([(0, 0), (2, 0), (1, 1), (0, 1)]) }
 

@@ -1,4 +1,4 @@
-import ./samples { laid }
+import ../samples { laid }
 
 test "each reason is given, and of several the first" {
   (points, fault) = each(

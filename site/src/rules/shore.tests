@@ -1,4 +1,4 @@
-import ./samples { shore_of }
+import ../samples { shore_of }
 
 fn triangle() -> Shore { shore_of([(0, 0), (4000, 0), (4000, 3000)]) }
 

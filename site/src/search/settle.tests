@@ -1,5 +1,5 @@
 import ../rules/formation { Pose }
-import ../rules/samples { shore_of }
+import ../samples { shore_of }
 
 test "a square that's a little off settles on the true one" {
   coast = Coast.of(shore_of([(-3000, 3000), (3000, 3000), (0, -3000)]))

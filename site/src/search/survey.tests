@@ -3,7 +3,7 @@ import ../geometry/plane { distance, heading, vector, vector_to }
 import ../lakes/generator { generate_shore }
 import ../rules/formation { built_in }
 import ../rules/logbook { are_alike }
-import ../rules/samples { dart, lake_of, parallelogram, wedge }
+import ../samples { dart, lake_of, parallelogram, wedge }
 
 fn is_advertised(logbook: Logbook, pose: Pose, within: Int) -> Bool {
   formation = logbook.lake.formation

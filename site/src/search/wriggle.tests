@@ -1,9 +1,7 @@
 import random { Rng }
 import ../geometry/plane { heading }
-import ../lakes/place { Place }
-import ../lakes/voyage { Stop }
 import ../rules/near_miss { is_near_miss }
-import ../rules/samples { canal, dart, lake_of, upright_square, wedge }
+import ../samples { canal, lake_of, upright_square, voyage_and_shapes }
 
 // How far the eel that goes furthest has to go, in millimeters.
 fn length_of(lake: Lake, from: Pose, to: Pose) -> F64 {
@@ -62,8 +60,7 @@ fn near_misses(lake: Lake, count: Int) -> List<(Pose, Pose)> {
 
 test "a near miss that's a wriggle from a fit is closed, and by about as short a way or shorter" {
   set_time_limit(120s)
-  shapes = [wedge(), dart()].map(shape => Place.wild(6, shape).lake())
-  lake = each(Stop.all.map(it => it.lake()) + shapes)
+  lake = each(voyage_and_shapes())
   for (miss, fit) in near_misses(lake, 60) {
     expect wriggle_length(lake, miss) is some(length)
       and length <= min(length_of(lake, miss, fit) + 30.0, 600.0)

@@ -1,15 +1,16 @@
 import test_tabs { BrowserTab, css, open_blank_tab }
 import ../geometry/plane { Vector, vector }
 import ../player {
-  caption, carry, drag, eels_at, open_game, pixel_of, play, point_at, start, tally,
+  caption, carry, drag, eels_at, open_game, play, point_at, put_finger, slide_finger, start, tally,
 }
+import ../samples { places }
 
 with test_tabs
 
-fn draw(tab: BrowserTab, points: [(F64, F64)]) {
+fn draw(tab: BrowserTab, points: [(Int, Int)]) {
   tab.click("Draw a lake")
-  for i, (x, y) in points {
-    point_at(tab, vector(x, y))
+  for i, place in places(points) {
+    point_at(tab, place)
     if i == 0 { tab.pointer_down() }
   }
 
@@ -17,7 +18,7 @@ fn draw(tab: BrowserTab, points: [(F64, F64)]) {
 }
 
 // This is enlarged to a base of 8.6 m at y = 2.15 m, and a height of 4.3 m.
-const triangle = [(-2000.0, 1000.0), (2000.0, 1000.0), (0.0, -1000.0)]
+const triangle = [(-2000, 1000), (2000, 1000), (0, -1000)]
 
 test "a drawn right triangle has its two squares, and a friend gets the same lake by its link" {
   set_time_limit(120s)
@@ -26,8 +27,7 @@ test "a drawn right triangle has its two squares, and a friend gets the same lak
   expect tally(tab) == "Found 0 of 2 squares"
 
   // The square on the base has a side of base × height / (base + height), which is 2.867 m.
-  corners = [(-1433.0, -717.0), (1433.0, -717.0), (1433.0, 2150.0), (-1433.0, 2150.0)]
-  play(tab, corners.map(((x, y)) => vector(x, y)))
+  play(tab, places([(-1433, -717), (1433, -717), (1433, 2150), (-1433, 2150)]))
   expect tally(tab) == "Found 1 of 2 squares"
 
   tab.click("Copy link")
@@ -49,14 +49,14 @@ test "a drawn lake is kept, and can be tried with another formation" {
 
 test "a lake that's too narrow for a square advertises none, and isn't complete" {
   tab = open_game()
-  draw(tab, [(-4000.0, 0.0), (4000.0, 0.0), (4000.0, 800.0), (-4000.0, 800.0)])
+  draw(tab, [(-4000, 0), (4000, 0), (4000, 800), (-4000, 800)])
   expect tally(tab) == "The page found no squares here. Can you?"
   expect tab.is_disabled("Hint") and not tab.is_visible("Next lake")
 }
 
 test "a stroke that makes no lake says why, and stopping leaves the game as it was" {
   tab = open_game()
-  draw(tab, [(0.0, 0.0)])
+  draw(tab, [(0, 0)])
   expect caption(tab) == "That's only a puddle. Draw a bigger loop."
   drag(tab, vector(-3000.0, 0.0), vector(3000.0, 500.0))
   expect caption(tab) == "That's too thin to hold any brine. Draw a wider loop."
@@ -69,13 +69,8 @@ test "a stroke that makes no lake says why, and stopping leaves the game as it w
 test "a stroke that's interrupted makes no lake" {
   tab = open_game()
   tab.click("Draw a lake")
-  for i, (x, y) in triangle {
-    pixel = pixel_of(tab, vector(x, y))
-    if i == 0 {
-      tab.finger_down(css("#water"), pixel.x, pixel.y)
-    } else {
-      tab.finger_move(css("#water"), pixel.x, pixel.y)
-    }
+  for i, place in places(triangle) {
+    if i == 0 { put_finger(tab, 1, place) } else { slide_finger(tab, 1, place) }
   }
 
   tab.cancel_touch()

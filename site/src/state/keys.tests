@@ -7,9 +7,11 @@ import ../lakes/sketch { Sketch }
 import ../lakes/voyage { Stop }
 import ../play/school { School }
 import ../player {
-  answers, caption, carry, carry_to, color_at, drag, eels_at, gaps, open_game, start, tally,
+  answers, caption, carry, carry_to, color_at, drag, eels_at, gaps, open_game, place_in_address,
+  start, tally,
 }
-import ../rules/samples { dart, parallelogram, wedge }
+import ../samples { places, voyage_and_shapes }
+import ../search/survey { survey }
 
 with test_tabs
 
@@ -44,8 +46,8 @@ test "the arrows walk each of two pinned eels along the shore" {
   hold(tab, "right", 10)
   hold(tab, "up", 5)
   hold(tab, "right", 5)
-  places = [coast.at(coral.milepost - 300.0).point, coast.at(fern.milepost + 900.0).point]
-  expect eels_at(tab, places) == [0, 1]
+  ends = [coast.at(coral.milepost - 300.0).point, coast.at(fern.milepost + 900.0).point]
+  expect eels_at(tab, ends) == [0, 1]
 }
 
 test "a key can make a find, and the next keys can leave it" {
@@ -126,8 +128,7 @@ test "a box that runs a little past its start makes a lake" {
   hold(tab, "right", 2)
   tab.press("f")
   expect caption(tab).starts_with("Get all four eels onto the shore.")
-  place = Place.from_code(tab.address().cut('=').1 else "") else panic("there's no lake")
-  points = Coast.of(place.lake().shore).points
+  points = Coast.of(place_in_address(tab).lake().shore).points
   expect extent(points.map(it => vector(it.x, 0.0))).is_near(width, 50.0)
   expect extent(points.map(it => vector(0.0, it.y))).is_near(8600.0, 50.0)
 }
@@ -158,7 +159,7 @@ test "the keys make the same lake as a stroke through the same corners" {
   }
 
   tab.press("f")
-  sketch = Sketch.from_stroke(corners.map(((x, y)) => vector(F64(x), F64(y)) * 200.0))
+  sketch = Sketch.from_stroke(places(corners).map(it => it * 200.0))
   expect tab.address() == "/?lake={Place.drawn(sketch, :square).code()}"
 }
 
@@ -171,13 +172,11 @@ fn steer(edit school: School, moved: fn(School) -> List<School?>, miss: fn(Schoo
 }
 
 test "the keys' steps are fine enough to reach every fit of the voyage, and of some shapes" {
-  shapes = [wedge(), parallelogram(), dart()].map(shape => Place.wild(6, shape))
-  chart = each(Stop.all.map(stop => Place.stop(stop)) + shapes).chart()
+  chart = survey(each(voyage_and_shapes()))
   (formation, coast) = (chart.lake.formation, Coast.of(chart.lake.shore))
   turns = [heading(step_angle), heading(-step_angle)]
   growths = [vector(step_growth, 0.0), vector(1.0 / step_growth, 0.0)]
-  slides =
-    [(1.0, 0.0), (0.0, 1.0), (-1.0, 0.0), (0.0, -1.0)].map(((x, y)) => vector(x, y) * step_length)
+  slides = places([(1, 0), (0, 1), (-1, 0), (0, -1)]).map(way => way * step_length)
   for entry in chart.entries {
     goal = School { formation, pose: entry.pose }.placement()
     var school = School(formation)

@@ -9,7 +9,7 @@ import ../player {
   answers, caption, carry, eels_at, offered, open_game, play, point_at, save_finds, start, tally,
 }
 import ../rules/formation { Pose }
-import ../rules/samples { dart, wedge }
+import ../samples { dart, wedge }
 import ../search/survey { survey }
 
 with test_tabs

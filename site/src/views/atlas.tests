@@ -1,7 +1,7 @@
 import test_tabs { BrowserTab, css, role, wait }
 import ../lakes/place { Place }
 import ../lakes/voyage { Stop }
-import ../player { answers, eels_at, open_game, play, save_finds, tally }
+import ../player { answers, eels_at, open_game, place_in_address, play, save_finds, tally }
 import ../rules/formation { Pose }
 
 with test_tabs
@@ -49,7 +49,7 @@ test "a wild lake advertises what its survey found, and is listed once it has a 
   tab = open_game()
   tab.click("Lakes")
   tab.click("Kite")
-  place = Place.from_code(tab.address().strip_prefix("/?lake=") else "") else panic("no lake")
+  place = place_in_address(tab)
   kites = answers(place.lake())
   play(tab, kites[0], formation: :kite)
   expect tally(tab) == "Found 1 of {kites.size} kites"

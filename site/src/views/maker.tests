@@ -1,8 +1,10 @@
-import test_tabs { BrowserTab, css, open_blank_tab, role, wait }
-import ../geometry/placement { Placement }
+import test_tabs { BrowserTab, css, role, wait }
 import ../lakes/place { Place }
-import ../player { answers, caption, drag, eels_at, offered, open_game, play, tally }
-import ../rules/samples { dart, made, wedge }
+import ../player {
+  answers, caption, drag, eels_at, offered, open_game, open_on_touch_screen, place_in_address, play,
+  play_on, tally,
+}
+import ../samples { dart, made, places, wedge }
 
 with test_tabs
 
@@ -49,17 +51,6 @@ fn make(tab: BrowserTab, points: Points) {
 }
 
 fn paper_says(tab: BrowserTab) -> Text { tab.texts(css(".maker [role=status]")).join("") }
-
-// Lets go on four corners, with whichever eels the shape needs on them.
-fn play_on(tab: BrowserTab, shape: Formation, points: Points) {
-  corners = points.map(((x, y)) => vector(F64(x), F64(y)))
-  first = [0, 1, 2, 3].first_where(i => {
-    placement = Placement.through(shape, (0, corners[i]), (2, corners[(i + 2) % 4]))
-    placement.corners(shape).all(eel => corners.any(it => distance(it, eel) <= 10.0))
-  }) else panic("the shape doesn't have these corners")
-
-  play(tab, corners[first..] + corners[..first], formation: shape)
-}
 
 test "the paper opens on the present formation, and one of the five is that one, with its finds" {
   set_time_limit(240s)
@@ -112,7 +103,7 @@ test "a dart is drawn and counted, and the same points with other sides are anot
   fit: Points = [(-694, -336), (1892, 2350), (-1582, 3704), (882, 2128)]
   play_on(tab, dart(), fit)
   expect tally(tab) == "Found 1 of 10 shapes" and tab.texts(css(".limits dd"))[2] == "293 cm"
-  expect eels_at(tab, fit.map(((x, y)) => vector(F64(x), F64(y)))).sorted() == [0, 1, 2, 3]
+  expect eels_at(tab, places(fit)).sorted() == [0, 1, 2, 3]
   make(tab, [(-2, -2), (0, 0), (1, 0), (-2, 2)])
   expect tally(tab) == "The page found no shapes here. Can you?" and offered(tab).size == 2
 }
@@ -166,7 +157,7 @@ test "the voyage offers the paper only in Lakes, where it opens a new wild lake"
   tab.press("escape")
   expect tab.is_visible("A new wild lake") and not tab.is_visible("Use it")
   make(tab, wedge_points)
-  place = Place.from_code(tab.address().strip_prefix("/?lake=") else "") else panic("no lake")
+  place = place_in_address(tab)
   expect place is :wild(_, _) and place.formation() == wedge() and not tab.is_visible(role(:dialog))
   expect 1 <= place.chart().entries.size <= 8
   tab.click("Lakes")
@@ -242,11 +233,7 @@ test "the arrows move the eel that Tab has come to" {
 test "the paper and its buttons fit a touch screen, and a finger can make a shape" {
   set_time_limit(240s)
   (width, height) = each((320, 568), (568, 320), (768, 1024))
-  tab = open_blank_tab()
-  tab.add_touch_screen()
-  tab.set_frame_rate(4)
-  tab.resize(width, height)
-  tab.visit(lake_4)
+  tab = open_on_touch_screen(lake_4, size: (width, height))
   tab.tap("Make a formation")
   wait(1s)
   for target in [css(".paper"), css(".maker [role=status]"), css(".maker footer")] {

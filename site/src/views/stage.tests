@@ -7,9 +7,10 @@ import ../play/hint { first_hint }
 import ../play/school { Pin, School }
 import ../play/tracks { tracks_from }
 import ../player {
-  caption, carry, color_at, drag, eels_at, gaps, lanterns, open_game, pixel_of, play, point_at,
-  start, tally,
+  caption, carry, color_at, drag, eels_at, gaps, lanterns, open_game, play, point_at, put_finger,
+  slide_finger, start, tally,
 }
+import ../samples { places }
 import ../search/survey { survey }
 
 with test_tabs
@@ -87,12 +88,10 @@ test "a roll does as much in small pieces as in large ones, either way and on ei
 
 test "a pinch resizes the square, and an interrupted one is taken back" {
   tab = open_game()
-  (middle, right) = (pixel_of(tab, vector(0.0, 0.0)), pixel_of(tab, vector(500.0, 0.0)))
-  spread = right.x - middle.x
-  tab.finger_down(css("#water"), middle.x - spread, middle.y)
-  tab.finger_down(css("#water"), middle.x + spread, middle.y, finger: 2)
-  tab.finger_move(css("#water"), middle.x - 2.0 * spread, middle.y)
-  tab.finger_move(css("#water"), middle.x + 2.0 * spread, middle.y, finger: 2)
+  put_finger(tab, 1, vector(-500.0, 0.0))
+  put_finger(tab, 2, vector(500.0, 0.0))
+  slide_finger(tab, 1, vector(-1000.0, 0.0))
+  slide_finger(tab, 2, vector(1000.0, 0.0))
   expect eels_at(tab, start.map(it => it * 2.0)) == [0, 1, 2, 3]
   tab.cancel_touch()
   expect eels_at(tab, start) == [0, 1, 2, 3]
@@ -216,10 +215,10 @@ const other_formations = [
 test "on coming to another formation's lake, the eels are drawn and measured in that formation" {
   set_time_limit(120s)
   tab = open_game()
-  for (stop, places) in other_formations {
+  for (stop, points) in other_formations {
     tab.click("Lakes")
     tab.click(css(".cards a", showing: stop.title))
-    corners = places.map(((x, y)) => vector(F64(x), F64(y)))
+    corners = places(points)
     expect eels_at(tab, corners) == [0, 1, 2, 3]
     coast = Coast.of(stop.lake().shore)
     expect gaps(tab) == corners.map(corner => {

@@ -1,9 +1,17 @@
-// Lakes whose fits can be worked out by hand, and layouts of the paper.
-import ./formation { Formation, Pose, built_in }
-import ./lake { Lake }
-import ./paper { Layout, peg }
-import ./shore { Shore }
-import ./stretch { ShorePoint }
+// What any test may share: places, lakes whose fits can be worked out by hand, and shapes.
+import ./geometry/placement { Placement }
+import ./geometry/plane { Vector, distance, vector }
+import ./lakes/place { Place }
+import ./lakes/voyage { Stop }
+import ./rules/formation { Formation, Pose, built_in }
+import ./rules/lake { Lake }
+import ./rules/paper { Layout, peg }
+import ./rules/shore { Shore }
+import ./rules/stretch { ShorePoint }
+
+pub fn places(points: [(Int, Int)]) -> List<Vector> {
+  points.map(((x, y)) => vector(F64(x), F64(y)))
+}
 
 pub fn shore_of(points: [(Int, Int)]) -> Shore {
   Shore { points: points.map(((x, y)) => ShorePoint { x, y }) }
@@ -43,4 +51,19 @@ pub fn dart() -> Formation { made([(-2, -2), (1, 0), (-2, 2), (0, 0)]) }
 // The five formations, and the one that this layout makes, if it makes one.
 pub fn five_and(layout: Layout) -> List<Formation> {
   built_in + [layout].filter_map(it => Formation.of(it))
+}
+
+// Every pose that has an eel within a centimeter of each of these corners.
+pub fn poses_on(formation: Formation, points: [(Int, Int)]) -> List<Pose> {
+  corners = places(points)
+  [0, 1, 2, 3]
+    .map(i => Placement.through(formation, (0, corners[i]), (2, corners[(i + 2) % 4])))
+    .filter(it => it.corners(formation).all(eel => corners.any(at => distance(eel, at) <= 10.0)))
+    .filter_map(it => it.to_pose())
+}
+
+// The nine lakes of the voyage, and one wild shore for each of three shapes.
+pub fn voyage_and_shapes() -> List<Lake> {
+  shapes = [wedge(), parallelogram(), dart()]
+  Stop.all.map(stop => stop.lake()) + shapes.map(shape => Place.wild(6, shape).lake())
 }
