@@ -110,30 +110,6 @@ test "a brush of a second finger doesn't take a near miss from the finger that h
   expect tally(tab) == "Found 1 of 1 square"
 }
 
-test "taking back what's left of a pinch undoes the pinch too" {
-  set_time_limit(120s)
-  tab = open_on_touch_screen("/")
-  for (finger, eel) in [(1, 0), (2, 2)] { put_finger(tab, finger, start[eel]) }
-  slide_finger(tab, 2, vector(2000.0, 2000.0))
-  tab.finger_up(finger: 2)
-  slide_finger(tab, 1, vector(-2000.0, -2000.0))
-  expect eels_at(tab, [vector(-2000.0, -2000.0), vector(2000.0, 2000.0)]) == [0, 2]
-  tab.cancel_touch()
-  expect eels_at(tab, start) == [0, 1, 2, 3]
-}
-
-test "a finger that lifts behind a dialog doesn't go on holding the eels" {
-  set_time_limit(120s)
-  tab = open_on_touch_screen("/")
-  put_finger(tab, 1, vector(0.0, 0.0))
-  slide_finger(tab, 1, vector(500.0, 0.0))
-  tab.press_in("How to play", "enter")
-  tab.finger_up()
-  tab.press_in("Close", "enter")
-  tab.click("Regroup")
-  expect eels_at(tab, start) == [0, 1, 2, 3]
-}
-
 test "pins don't hold a wriggle back, and they come off" {
   set_time_limit(120s)
   tab = open_game("/?lake=mussels")

@@ -47,7 +47,7 @@ test "a pose halfway between two fits can't claim them both" {
   expect logbook.is_complete()
 }
 
-test "a near miss of an advertised fit doesn't count" {
+test "the logbook takes no pose that's outside the band, however like an entry it is" {
   var logbook = Logbook(canal(), [upright_square(0)])
   expect logbook.record(upright_square(0, y: 151)) == :no_fit
 }

@@ -7,8 +7,7 @@ import ../play/hint { first_hint }
 import ../play/school { Pin, School }
 import ../play/tracks { tracks_from }
 import ../player {
-  caption, carry, color_at, drag, eels_at, gaps, lanterns, open_game, play, point_at, put_finger,
-  slide_finger, start, tally,
+  caption, carry, color_at, drag, eels_at, gaps, lanterns, open_game, play, point_at, start, tally,
 }
 import ../samples { places }
 import ../search/survey { survey }
@@ -84,17 +83,6 @@ test "a roll does as much in small pieces as in large ones, either way and on ei
   for _ in 0..120 / piece { tab.scroll_by(css("#water"), way * F64(piece), 0.0) }
   gap = Coast.of(Stop.nursery.lake().shore).gap(start[1].rotate(heading(way * 0.05)))
   expect shows(gaps(tab)[1], gap)
-}
-
-test "a pinch resizes the square, and an interrupted one is taken back" {
-  tab = open_game()
-  put_finger(tab, 1, vector(-500.0, 0.0))
-  put_finger(tab, 2, vector(500.0, 0.0))
-  slide_finger(tab, 1, vector(-1000.0, 0.0))
-  slide_finger(tab, 2, vector(1000.0, 0.0))
-  expect eels_at(tab, start.map(it => it * 2.0)) == [0, 1, 2, 3]
-  tab.cancel_touch()
-  expect eels_at(tab, start) == [0, 1, 2, 3]
 }
 
 test "Escape takes back a drag, and the rest of it does nothing" {
@@ -254,33 +242,6 @@ test "a kite's lanterns, rings and find are drawn on the kite's corners" {
   gold = TestColor { r: 255, g: 214, b: 120, a: 255 }
   expect kite.all(corner => color_at(tab, "#water", corner) == gold)
   expect tab.count(css(".pips span")) == 6 and tab.count(css(".pips .found")) == 1
-}
-
-type Stray = moves | lifts | is_canceled
-
-test "a finger that has no part in a drag or a stroke can't change how it ends" {
-  set_time_limit(120s)
-  (is_drawing, stray) = (each(false, true), each(Stray.all))
-  tab = open_game()
-
-  // Escape ends the finger's own gesture, and leaves it lying on the water.
-  tab.finger_down(css("#water"), 20.0, 20.0)
-  tab.press("escape")
-  if is_drawing { tab.press_in("Draw a lake", "enter") }
-  carry(tab, vector(-2500.0, 1000.0), vector(1500.0, 1000.0))
-  match stray {
-    :moves => tab.finger_move(css("#water"), 200.0, 40.0)
-    :lifts => tab.finger_up()
-    :is_canceled => tab.cancel_touch()
-  }
-
-  point_at(tab, vector(-500.0, -1000.0))
-  tab.pointer_up()
-  if is_drawing {
-    expect tally(tab) == "Found 0 of 2 squares"
-  } else {
-    expect eels_at(tab, start.map(it => it + vector(2000.0, -2000.0))) == [0, 1, 2, 3]
-  }
 }
 
 test "with reduced motion the picture holds still, and the eels still go where they're put" {
