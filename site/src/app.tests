@@ -3,10 +3,11 @@ import ./geometry/placement { Placement }
 import ./geometry/plane { vector }
 import ./lakes/voyage { Stop }
 import ./player {
-  answers, caption, carry, carry_to, color_at, drag, eels_at, gaps, lanterns, open_game,
-  open_on_touch_screen, play, point_at, put_finger, slide_finger, start, tally,
+  answers, caption, carry, carry_to, color_at, drag, eels_at, figures, gaps, lanterns, open_game,
+  open_on_touch_screen, place_in_address, play, point_at, put_finger, slide_finger, start, tally,
 }
 import ./rules/formation { Pose }
+import ./samples { places }
 
 with test_tabs
 
@@ -73,6 +74,20 @@ test "eels that edge along a square swim onto it the first time, and stay put th
   play(tab, edged)
   expect caption(tab) == "That's too like a square you've already found to count again."
   expect tally(tab) == "Found 1 of 7 squares" and eels_at(tab, edged) == [0, 1, 2, 3]
+}
+
+test "an exact fit is taken for the same narrow shape turned end for end, and only once" {
+  set_time_limit(120s)
+  tab = open_game("/?lake=wild.shape.0.10445612")
+  shape = place_in_address(tab).formation()
+  exact = places([(-3715, -1031), (-548, -3050), (1007, -3685), (-2217, -917)])
+  play(tab, exact, formation: shape)
+  expect tally(tab) == "Found 1 of 2 shapes"
+  expect eels_at(tab, places([(1193, -3079), (-2235, -908), (-3917, -227), (-425, -3207)]))
+    == [0, 1, 2, 3]
+  play(tab, exact, formation: shape)
+  expect caption(tab) == "That's too like a shape you've already found to count again."
+  expect figures(tab) == [1, 1, 1, 1] and tally(tab) == "Found 1 of 2 shapes"
 }
 
 test "as a find settles, each eel keeps the corner that it was brought to" {

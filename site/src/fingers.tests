@@ -2,7 +2,8 @@
 import test_tabs { css }
 import ./geometry/plane { vector }
 import ./player {
-  carry, eels_at, open_game, open_on_touch_screen, point_at, put_finger, slide_finger, start, tally,
+  caption, carry, eels_at, figures, open_game, open_on_touch_screen, point_at, put_finger,
+  slide_finger, start, tally,
 }
 
 with test_tabs
@@ -28,6 +29,22 @@ test "taking back what's left of a pinch undoes the pinch too" {
   expect eels_at(tab, [vector(-2000.0, -2000.0), vector(2000.0, 2000.0)]) == [0, 2]
   tab.cancel_touch()
   expect eels_at(tab, start) == [0, 1, 2, 3]
+}
+
+test "a third finger stays ignored after one of the two lifts, and doesn't hold the eels" {
+  set_time_limit(120s)
+  tab = open_on_touch_screen("/?lake=kraken", size: (390, 800))
+  put_finger(tab, 1, start[0])
+  put_finger(tab, 2, start[2])
+  slide_finger(tab, 1, vector(3014.0, -2964.0))
+  slide_finger(tab, 2, vector(158.0, -1436.0))
+  expect figures(tab) == [16, 15, 19, 13]
+  put_finger(tab, 3, vector(-4000.0, 4000.0))
+  tab.finger_up(finger: 1)
+  slide_finger(tab, 3, vector(-3000.0, 3000.0))
+  expect figures(tab) == [16, 15, 19, 13] and tally(tab) == "Found 0 of 7 squares"
+  tab.finger_up(finger: 2)
+  expect caption(tab) == "You found a square! 6 more to go."
 }
 
 test "a finger that lifts behind a dialog doesn't go on holding the eels" {

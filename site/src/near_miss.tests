@@ -5,8 +5,8 @@ import ./geometry/plane { Vector, vector }
 import ./lakes/voyage { Stop }
 import ./play/school { School }
 import ./player {
-  caption, carry, carry_to, drag, eels_at, gaps, open_game, open_on_touch_screen, play, put_finger,
-  slide_finger, start, tally,
+  caption, carry, carry_to, drag, eels_at, figures, gaps, open_game, open_on_touch_screen, play,
+  put_finger, slide_finger, start, tally,
 }
 import ./rules/formation { Formation }
 import ./samples { places }
@@ -150,6 +150,27 @@ test "the eels swim onto the diamond that was lined up, from a near miss or from
   play(tab, places(from), formation: :diamond)
   expect tally(tab) == "Found 1 of 8 diamonds"
   expect eels_at(tab, places([(-172, -2252), (750, 392), (-1336, 2260), (-2258, -384)])) == to
+}
+
+test "a near miss can send the eels across the lake, to a kite that points another way" {
+  set_time_limit(120s)
+  tab = open_game("/?lake=manta")
+  carry_to(tab, vector(-2993.0, -2118.0), vector(1712.0, 2702.0), formation: :kite)
+  expect figures(tab) == [25, 5, 18, 7]
+  tab.pointer_up()
+  expect caption(tab) == "You found a kite! 5 more to go."
+  expect eels_at(tab, places([(-2556, 1863), (-3918, -223), (254, -2947), (-70, 2025)]))
+    == [0, 1, 2, 3]
+}
+
+test "a near miss with no fit in reach stays put, with the usual advice" {
+  set_time_limit(120s)
+  tab = open_game("/?lake=mussels")
+  carry_to(tab, vector(2222.0, 3829.0), vector(1188.0, -1661.0))
+  expect figures(tab) == [7, 23, 23, 27]
+  tab.pointer_up()
+  expect figures(tab) == [7, 23, 23, 27] and tally(tab) == "Found 0 of 1 square"
+  expect caption(tab).starts_with("Get all four eels onto the shore.")
 }
 
 test "How to play tells of the wriggle" {

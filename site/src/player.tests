@@ -77,6 +77,11 @@ pub const start = [
 
 pub fn gaps(tab: BrowserTab) -> List<Text> { tab.texts(css(".crew .gap")) }
 
+// The same gaps, as numbers of centimeters.
+pub fn figures(tab: BrowserTab) -> List<Int> {
+  gaps(tab).flat_map(gap => gap.words().list().filter_map(word => word.to_int()))
+}
+
 // The number of the eel whose head is drawn at each place, once they've had time to swim there.
 pub fn eels_at(tab: BrowserTab, places: [Vector]) -> List<Int> {
   wait(1s)
@@ -100,6 +105,12 @@ pub fn lanterns(tab: BrowserTab, corners: [Vector]) -> List<Int> {
 pub fn tally(tab: BrowserTab) -> Text { tab.texts(css(".tally p")).join("") }
 
 pub fn caption(tab: BrowserTab) -> Text { tab.texts(css(".caption p")).join("") }
+
+// What the cards in Lakes say, once the complete lakes have been checked.
+pub fn cards(tab: BrowserTab) -> List<Text> {
+  wait(1s)
+  tab.texts(css(".cards small"))
+}
 
 // The corners of each fit that a lake advertises.
 pub fn answers(lake: Lake) -> List<List<Vector>> {

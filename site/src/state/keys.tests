@@ -7,8 +7,8 @@ import ../lakes/sketch { Sketch }
 import ../lakes/voyage { Stop }
 import ../play/school { School }
 import ../player {
-  answers, caption, carry, carry_to, color_at, drag, eels_at, gaps, open_game, place_in_address,
-  start, tally,
+  answers, caption, carry, carry_to, color_at, drag, eels_at, figures, gaps, open_game,
+  place_in_address, start, tally,
 }
 import ../samples { places, voyage_and_shapes }
 import ../search/survey { survey }
@@ -131,6 +131,25 @@ test "a box that runs a little past its start makes a lake" {
   points = Coast.of(place_in_address(tab).lake().shore).points
   expect extent(points.map(it => vector(it.x, 0.0))).is_near(width, 50.0)
   expect extent(points.map(it => vector(0.0, it.y))).is_near(8600.0, 50.0)
+}
+
+test "an L that runs on round its first corner makes the same lake as ever, with the same link" {
+  set_time_limit(120s)
+  tab = open_game()
+  tab.click("Draw a lake")
+  tab.press("c")
+  for (way, steps) in [
+    ("right", 12), ("down", 4), ("left", 7), ("down", 6), ("left", 5), ("up", 10), ("right", 12),
+    ("down", 2),
+  ] {
+    hold(tab, way, steps)
+    tab.press("c")
+  }
+
+  tab.press("f")
+  expect tab.is_visible("Drowsy Hollow") and tally(tab) == "Found 0 of 5 squares"
+  expect figures(tab) == [74, 19, 162, 59]
+  expect tab.address().starts_with("/?lake=drawn.square.SAMTBYkEyAWJBn0F")
 }
 
 test "the keys are listed in a narrow window too" {

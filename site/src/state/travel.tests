@@ -6,10 +6,11 @@ import ../lakes/place { Place }
 import ../lakes/sketch { Sketch }
 import ../lakes/voyage { Stop }
 import ../player {
-  answers, caption, carry, eels_at, offered, open_game, play, point_at, save_finds, start, tally,
+  answers, caption, cards, carry, carry_to, eels_at, figures, offered, open_game, place_in_address,
+  play, point_at, save_finds, start, tally,
 }
 import ../rules/formation { Pose }
-import ../samples { dart, wedge }
+import ../samples { dart, parallelogram, places, wedge }
 import ../search/survey { survey }
 
 with test_tabs
@@ -96,6 +97,36 @@ test "after the last lake of the voyage comes a wild one" {
   expect tally(tab) == "Found 7 of 7 squares"
   tab.click("Next lake")
   expect title(tab)[0] == "The open sea" and tally(tab).starts_with("Found 0 of ")
+}
+
+test "the first find completes a lake that advertises nothing, and the next lake has its shape" {
+  set_time_limit(120s)
+  tab = open_game("/?lake=wild.shape.9.10434613")
+  expect tally(tab) == "The page found no shapes here. Can you?" and not tab.is_visible("Next lake")
+  carry_to(tab, vector(383.0, 3609.0), vector(-2422.0, 1704.0), formation: parallelogram())
+  expect figures(tab) == [1, 10, 4, 10]
+  tab.pointer_up()
+  expect caption(tab) == "You found a shape that wasn't on the chart! That completes the lake."
+  expect tally(tab) == "Found 1 of 1 shape"
+  tab.reload()
+  expect tally(tab) == "Found 1 of 1 shape"
+  tab.click("Lakes")
+  expect cards(tab)[9..] == ["Shape · complete"]
+  tab.click("Close")
+  tab.click("Next lake")
+  expect place_in_address(tab) is :wild(seed, shape) and seed != 9 and shape == parallelogram()
+}
+
+test "a saved find that's within 60 cm of two diamonds stands for the one that was known first" {
+  set_time_limit(120s)
+  tab = open_game()
+  save_finds(tab, :wild(7, :diamond), [Pose { x: -777, y: 90, step_x: 181, step_y: -774 }])
+  tab.visit("/?lake=wild.diamond.7")
+  expect tally(tab) == "Found 1 of 8 diamonds"
+  play(tab, places([(-530, -2331), (718, 607), (-1514, 2889), (-2762, -49)]), formation: :diamond)
+  expect caption(tab).starts_with("You've already found this diamond.")
+  play(tab, places([(-172, -2252), (750, 392), (-1336, 2260), (-2258, -384)]), formation: :diamond)
+  expect tally(tab) == "Found 2 of 8 diamonds"
 }
 
 test "a kite that isn't on the chart raises the total, and is still there after a reload" {

@@ -1,16 +1,10 @@
-import test_tabs { BrowserTab, css, role, wait }
+import test_tabs { css, role }
 import ../lakes/place { Place }
 import ../lakes/voyage { Stop }
-import ../player { answers, eels_at, open_game, place_in_address, play, save_finds, tally }
+import ../player { answers, cards, eels_at, open_game, place_in_address, play, save_finds, tally }
 import ../rules/formation { Pose }
 
 with test_tabs
-
-// What the cards say, once the complete lakes have been checked.
-fn cards(tab: BrowserTab) -> List<Text> {
-  wait(1s)
-  tab.texts(css(".cards small"))
-}
 
 test "the atlas shows how far each lake has got, and opens one" {
   set_time_limit(120s)

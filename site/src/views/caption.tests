@@ -2,6 +2,7 @@ import test_tabs { BrowserTab, css, wait }
 import ../geometry/plane { vector }
 import ../lakes/voyage { Stop }
 import ../player { answers, caption, carry, drag, gaps, open_game, play, save_finds }
+import ../samples { places }
 import ../state/keys { commands }
 
 with test_tabs
@@ -37,6 +38,17 @@ test "the wheel doesn't wipe out the news of a find, but Regroup does" {
   expect gaps(tab) == ["resting, 16 cm", "resting, 16 cm", "resting, 14 cm", "resting, 11 cm"]
   tab.click("Regroup")
   expect caption(tab).starts_with("Get all four eels onto the shore.")
+}
+
+test "a find's words stay while the eels are left alone, and after three seconds a key ends them" {
+  set_time_limit(120s)
+  tab = open_game()
+  play(tab, places([(2557, 1271), (-1007, 3665), (-3401, 101), (163, -2293)]))
+  wait(5s)
+  expect caption(tab) == news and tab.count(css(".caption.cheer")) == 1
+  tab.press("left")
+  expect caption(tab).starts_with("You've already found this square.")
+  expect tab.count(css(".caption.cheer")) == 0
 }
 
 fn is_cheering(tab: BrowserTab, left: Int) -> Bool {
