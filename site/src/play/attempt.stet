@@ -1,12 +1,13 @@
 // What happens when a player lets go of the eels.
 import ../geometry/coast { Coast }
 import ../geometry/placement { Placement }
-import ../rules/closest { closest_known, is_closest }
+import ../rules/closest { closest_known, is_least_distance }
 import ../rules/formation { Pose }
 import ../rules/lake { Lake }
-import ../rules/logbook { Logbook, Verdict, are_alike, renaming_is_no_new_find }
+import ../rules/logbook { Logbook, Verdict, renaming_is_no_new_find }
+import ../rules/measures { are_same_fit, are_too_like }
 import ../rules/naming { is_renaming, usual_naming }
-import ../rules/nearby { is_close, is_nearby }
+import ../rules/settling { can_settle }
 import ../search/settle { settle }
 
 // Judges the pose that the eels were left in. A fit that's like none in the logbook first settles
@@ -38,16 +39,18 @@ pub fn attempt(edit logbook: Logbook, pose: Pose) -> Verdict {
   claim if result is :charted(at) | :repeat(at) and not before.knows(pose) {
     snug = settled(before.lake, pose)
     if before.knows(snug) {
-      are_alike(before.lake.formation, before.entries[at].pose, snug)
+      are_same_fit(before.lake.formation, before.entries[at].pose, snug)
     } else {
-      is_closest(before, at, pose)
+      is_least_distance(before, at, pose)
     }
   }
 
   // Of several that are advertised within 60 cm, the eels take the nearest.
   claim if result is :charted(at) {
     spot = if before.knows(pose) { pose } else { settled(before.lake, pose) }
-    if before.knows(spot) { is_closest(before, at, spot) and not before.has_found(spot) }
+    if before.knows(spot) {
+      is_least_distance(before, at, spot) and not before.has_found(spot)
+    }
   }
 
   claim if result is :charted(at) | :repeat(at) {
@@ -58,20 +61,21 @@ pub fn attempt(edit logbook: Logbook, pose: Pose) -> Verdict {
 
   // A fit is never taken for one that's far away.
   claim if result.entry() is some(at) {
-    is_close(before.lake.formation, logbook.entries[at].pose, pose)
+    are_too_like(before.lake.formation, logbook.entries[at].pose, pose)
   }
 
   // The total rises just when a fit is let go over 210 cm from every known fit.
   claim (result is :uncharted(_))
-    == (before.lake.fits(pose)
-      and every entry in before.entries { not is_close(before.lake.formation, entry.pose, pose) })
+    == (before.lake.fits(pose) and every entry in before.entries {
+      not are_too_like(before.lake.formation, entry.pose, pose)
+    })
 
   // A pose that has been tried is spent. `spent_for_good` shows that it stays so.
   claim is_spent(logbook, pose) and is_new_find(result) == not is_spent(before, pose)
 
   verdict = logbook.record(judged_as(logbook, pose))
-  proof closest.closest_is_alike(before, pose)
-  proof if settled(before.lake, pose) returns snug { closest.closest_is_alike(before, snug) }
+  proof closest.closest_is_the_same_fit(before, pose)
+  proof if settled(before.lake, pose) returns snug { closest.closest_is_the_same_fit(before, snug) }
   if verdict.entry() is some(at) {
     proof judged_as_a_close_fit(before, pose, logbook.entries[at].pose)
     proof closest.only_a_find_comes_closer(before, logbook, pose)
@@ -93,28 +97,28 @@ fn judged_as(logbook: Logbook, pose: Pose) -> Pose {
 proof fn judged_as_a_close_fit(logbook: Logbook, pose: Pose, fit: Pose) {
   spec judged = judged_as(logbook, pose)
 
-  require are_alike(logbook.lake.formation, fit, judged)
+  require are_same_fit(logbook.lake.formation, fit, judged)
   require fit == judged or any entry in logbook.entries { entry.pose == fit }
 
-  claim is_close(logbook.lake.formation, fit, pose)
+  claim are_too_like(logbook.lake.formation, fit, pose)
 
   if not logbook.lake.fits(pose) or logbook.knows(pose) {
-    closest.closest_is_alike(logbook, pose)
-    nearby.settling_stays_close(logbook.lake, pose, pose, fit)
+    closest.closest_is_the_same_fit(logbook, pose)
+    settling.settling_stays_too_like(logbook.lake, pose, pose, fit)
   } else if settled(logbook.lake, pose) returns snug and (judged == snug or logbook.knows(snug)) {
-    closest.closest_is_alike(logbook, snug)
-    nearby.settling_stays_close(logbook.lake, pose, snug, fit)
+    closest.closest_is_the_same_fit(logbook, snug)
+    settling.settling_stays_too_like(logbook.lake, pose, snug, fit)
   }
 }
 
 // Where the eels come to rest. The search isn't trusted, and they stay put if it leads too far. It
 // starts from the usual naming, since rounding could lead another naming somewhere else.
 fn settled(lake: Lake, pose: Pose) -> Pose {
-  claim result == pose or is_nearby(lake, usual_naming(lake.formation, pose), result)
+  claim result == pose or can_settle(lake, usual_naming(lake.formation, pose), result)
 
   start = usual_naming(lake.formation, pose)
   snug = snuggest_near(lake, start) else return pose
-  if is_nearby(lake, start, snug) { snug } else { pose }
+  if can_settle(lake, start, snug) { snug } else { pose }
 }
 
 fn snuggest_near(lake: Lake, pose: Pose) -> Pose? {
@@ -153,14 +157,14 @@ proof fn stays_spent(earlier: Logbook, later: Logbook, pose: Pose) {
   claim is_spent(later, pose)
 
   if earlier.lake.fits(pose) {
-    closest.closest_is_alike(earlier, pose)
+    closest.closest_is_the_same_fit(earlier, pose)
     if earlier.knows(pose) {
       prove earlier.has_found(pose)
       prove later.has_found(pose)
     } else if later.knows(pose) {
       prove later.has_found(pose)
     } else if settled(earlier.lake, pose) returns snug {
-      closest.closest_is_alike(earlier, snug)
+      closest.closest_is_the_same_fit(earlier, snug)
       closest.only_a_find_comes_closer(earlier, later, pose)
       prove if later.knows(snug) { later.has_found(snug) }
     }

@@ -1,9 +1,10 @@
 // How the eels close a near miss, when a gesture ends on one.
 import ../rules/closest
 import ../rules/formation { Formation, Pose }
-import ../rules/logbook { Logbook, are_alike, every_entry_can_be_found, renaming_is_no_new_find }
+import ../rules/logbook { Logbook, every_entry_can_be_found, renaming_is_no_new_find }
+import ../rules/measures { are_same_fit, is_wriggle, swim_squared, wriggle_limit }
 import ../rules/naming { is_renaming, namings, usual_naming }
-import ../rules/near_miss { is_near_miss, is_wriggle, longest_wriggle, wriggle_squared }
+import ../rules/near_miss { is_near_miss }
 import ../search/wriggle { shortest_wriggle }
 import ./attempt { is_spent, spent_for_good }
 
@@ -21,12 +22,12 @@ pub fn wriggled(logbook: Logbook, pose: Pose) -> Pose {
     is_wriggle(formation, start, result) and lake.fits(result) and not is_spent(logbook, result)
   }
 
-  // It never fails to reach the nearest advertised fit, whichever eel takes which corner.
+  // It reaches the advertised fit that's the shortest swim away, whichever eel takes which corner.
   claim if is_near_miss(lake, pose) and not logbook.has_found(pose) {
     every entry in logbook.entries {
       every fit in namings(formation, entry.pose) {
         if is_wriggle(formation, start, fit) {
-          result != pose and logbook.knows(result) and is_nearest(logbook, start, result)
+          result != pose and logbook.knows(result) and is_shortest_swim(logbook, start, result)
         }
       }
     }
@@ -34,7 +35,7 @@ pub fn wriggled(logbook: Logbook, pose: Pose) -> Pose {
 
   if not is_near_miss(logbook.lake, pose) or logbook.has_found(pose) { return pose }
 
-  proof the_nearest_is_reached(logbook, start)
+  proof the_shortest_swim_is_taken(logbook, start)
 
   // As for settling, rounding could lead another naming somewhere else.
   fit = fit_in_reach(logbook, usual_naming(logbook.lake.formation, pose)) else return pose
@@ -42,14 +43,14 @@ pub fn wriggled(logbook: Logbook, pose: Pose) -> Pose {
   if is_spent(logbook, fit) { pose } else { fit }
 }
 
-// The fit is an entry's. No entry is a shorter wriggle away, and none that's earlier is as short.
-spec fn is_nearest(logbook: Logbook, start: Pose, fit: Pose) -> Bool {
+// The fit is an entry's. No entry is a shorter swim away, and none that's earlier is as short.
+spec fn is_shortest_swim(logbook: Logbook, start: Pose, fit: Pose) -> Bool {
   formation = logbook.lake.formation
-  least = wriggle_squared(formation, start, fit)
+  least = swim_squared(formation, start, fit)
   any at in 0..logbook.entries.size {
     is_renaming(formation, logbook.entries[at].pose, fit) and every i, entry in logbook.entries {
       every other in namings(formation, entry.pose) {
-        length = wriggle_squared(formation, start, other)
+        length = swim_squared(formation, start, other)
         least < length or (least == length and at <= i)
       }
     }
@@ -62,39 +63,39 @@ fn fit_in_reach(logbook: Logbook, start: Pose) -> Pose? {
   claim if result is some(fit) { is_wriggle(logbook.lake.formation, start, fit) }
 
   at = entry_in_reach(logbook, start) else return shortest_wriggle(logbook.lake, start)
-  nearest_naming(logbook.lake.formation, logbook.entries[at].pose, start)
+  naming_to_swim_to(logbook.lake.formation, logbook.entries[at].pose, start)
 }
 
-// The entry that's the shortest wriggle away, and in a tie the first.
+// The entry that's the shortest swim away, and in a tie the first.
 fn entry_in_reach(logbook: Logbook, start: Pose) -> Size? {
   spec formation = logbook.lake.formation
   claim (result is none)
-    == every entry in logbook.entries { way_to(formation, entry.pose, start) > 600 * 600 }
+    == every entry in logbook.entries { swim_to(formation, entry.pose, start) > 600 * 600 }
   claim if result is some(at) {
     at < logbook.entries.size and every i, entry in logbook.entries {
-      least = way_to(formation, logbook.entries[at].pose, start)
-      length = way_to(formation, entry.pose, start)
+      least = swim_to(formation, logbook.entries[at].pose, start)
+      length = swim_to(formation, entry.pose, start)
       least <= 600 * 600 and (least < length or (least == length and at <= i))
     }
   }
 
-  lengths = logbook.entries.map(it => way_to(logbook.lake.formation, it.pose, start))
+  lengths = logbook.entries.map(it => swim_to(logbook.lake.formation, it.pose, start))
   least = try lengths.min()
-  if least <= longest_wriggle * longest_wriggle { lengths.find(least) } else { none }
+  if least <= wriggle_limit * wriggle_limit { lengths.find(least) } else { none }
 }
 
-// The square of the shortest wriggle to a fit, whichever eel takes which corner.
-fn way_to(formation: Formation, fit: Pose, start: Pose) -> Int {
-  wriggle_squared(formation, start, nearest_naming(formation, fit, start))
+// The square of the shortest swim to a fit, whichever eel takes which corner.
+fn swim_to(formation: Formation, fit: Pose, start: Pose) -> Int {
+  swim_squared(formation, start, naming_to_swim_to(formation, fit, start))
 }
 
-fn nearest_naming(formation: Formation, fit: Pose, start: Pose) -> Pose {
+fn naming_to_swim_to(formation: Formation, fit: Pose, start: Pose) -> Pose {
   claim is_renaming(formation, fit, result)
   claim every other in namings(formation, fit) {
-    wriggle_squared(formation, start, result) <= wriggle_squared(formation, start, other)
+    swim_squared(formation, start, result) <= swim_squared(formation, start, other)
   }
 
-  namings(formation, fit).min_by(it => wriggle_squared(formation, start, it))
+  namings(formation, fit).min_by(it => swim_squared(formation, start, it))
     else panic("a pose names itself")
 }
 
@@ -131,21 +132,21 @@ proof fn finds_elsewhere_change_nothing(earlier: Logbook, later: Logbook, pose: 
   claim fit_in_reach(later, start) == fit_in_reach(earlier, start)
 
   if entry_in_reach(later, start) is some(at) {
-    a_fit_in_reach_is_alike(later.lake.formation, later.entries[at].pose, pose)
+    a_fit_in_reach_is_the_same_fit(later.lake.formation, later.entries[at].pose, pose)
     prove at < earlier.entries.size
   }
 
   prove entry_in_reach(later, start) == entry_in_reach(earlier, start)
 }
 
-proof fn the_nearest_is_reached(logbook: Logbook, start: Pose) {
+proof fn the_shortest_swim_is_taken(logbook: Logbook, start: Pose) {
   spec formation = logbook.lake.formation
   claim if entry_in_reach(logbook, start) is none {
     every entry in logbook.entries {
       every fit in namings(formation, entry.pose) { not is_wriggle(formation, start, fit) }
     }
   } else {
-    fit_in_reach(logbook, start) is some(fit) and is_nearest(logbook, start, fit)
+    fit_in_reach(logbook, start) is some(fit) and is_shortest_swim(logbook, start, fit)
   }
 }
 
@@ -160,21 +161,21 @@ proof fn an_advertised_fit_in_reach_counts(logbook: Logbook, pose: Pose) {
 
   if entry_in_reach(logbook, start) is some(at) and fit_in_reach(logbook, start) is some(fit) {
     known = logbook.entries[at].pose
-    a_fit_in_reach_is_alike(logbook.lake.formation, known, pose)
+    a_fit_in_reach_is_the_same_fit(logbook.lake.formation, known, pose)
     every_entry_can_be_found(logbook, at)
     naming.renamings_fit_alike(logbook.lake, known, fit)
     renaming_is_no_new_find(logbook, known, fit)
-    closest.closest_is_alike(logbook, fit)
+    closest.closest_is_the_same_fit(logbook, fit)
   }
 }
 
-proof fn a_fit_in_reach_is_alike(formation: Formation, known: Pose, pose: Pose) {
+proof fn a_fit_in_reach_is_the_same_fit(formation: Formation, known: Pose, pose: Pose) {
   spec start = usual_naming(formation, pose)
-  spec fit = nearest_naming(formation, known, start)
+  spec fit = naming_to_swim_to(formation, known, start)
 
   require is_wriggle(formation, start, fit)
 
-  claim are_alike(formation, known, pose)
+  claim are_same_fit(formation, known, pose)
 
-  logbook.close_fits_are_one(formation, fit, start)
+  measures.a_wriggle_keeps_the_same_fit(formation, fit, start)
 }

@@ -1,6 +1,7 @@
 // The sentence that tells a player what has just happened, or what to try next.
 import ../rules/formation { Formation }
-import ../rules/logbook { Logbook, Verdict, are_alike }
+import ../rules/logbook { Logbook, Verdict }
+import ../rules/measures { are_same_fit }
 import ./attempt { completes_lake }
 import ./crew { crew }
 import ./grip { Grip }
@@ -23,7 +24,7 @@ pub fn advice(
   match verdict {
     :charted(_) => "You found a {name}! {progress(logbook, verdict)}"
     :uncharted(_) => "You found a {name} that wasn't on the chart! {progress(logbook, verdict)}"
-    :repeat(at) if are_alike(lake.formation, logbook.entries[at].pose, school.pose) =>
+    :repeat(at) if are_same_fit(lake.formation, logbook.entries[at].pose, school.pose) =>
       already_found(name)
     :repeat(_) => "That's too like a {name} you've already found to count again."
     :no_fit if not lake.is_large_enough(school.pose) => {

@@ -1,22 +1,8 @@
 // The fits that a lake is known to have, and which of them the player has found.
-import ./formation { Eel, Formation, Pose }
+import ./formation { Pose }
 import ./lake { Lake }
+import ./measures { are_same_fit }
 import ./naming { is_renaming }
-import ./point { Point }
-
-// An eel can rest anywhere in a band, so each fit has countless close neighbors. Corners that are
-// within this many millimeters of each other are taken to be in the same place.
-const same_place = 600
-
-fn is_covered_by(corners: [Point; 4], others: [Point; 4]) -> Bool {
-  corners.all(corner => others.any(other => corner.is_within(same_place, other)))
-}
-
-// Whether two poses are the same fit. It makes no difference which eel is at which corner.
-pub fn are_alike(formation: Formation, one: Pose, other: Pose) -> Bool {
-  is_covered_by(formation.corners(one), formation.corners(other))
-    and is_covered_by(formation.corners(other), formation.corners(one))
-}
 
 pub data Entry { pose: Pose, is_found: Bool }
 
@@ -40,7 +26,7 @@ pub type Logbook { pub readonly lake: Lake, pub readonly entries: List<Entry> }
   // Nothing is in it twice.
   claim every later in 0..@entries.size {
     every earlier in 0..later {
-      not are_alike(@lake.formation, @entries[earlier].pose, @entries[later].pose)
+      not are_same_fit(@lake.formation, @entries[earlier].pose, @entries[later].pose)
     }
   }
 
@@ -85,11 +71,11 @@ pub fn Logbook.is_complete(self) -> Bool {
 }
 
 pub fn Logbook.knows(self, pose: Pose) -> Bool {
-  @entries.any(entry => are_alike(@lake.formation, entry.pose, pose))
+  @entries.any(entry => are_same_fit(@lake.formation, entry.pose, pose))
 }
 
 pub fn Logbook.has_found(self, pose: Pose) -> Bool {
-  @entries.any(entry => entry.is_found and are_alike(@lake.formation, entry.pose, pose))
+  @entries.any(entry => entry.is_found and are_same_fit(@lake.formation, entry.pose, pose))
 }
 
 // Whether play could have led here from an earlier logbook. The lake is the same, no fit that was
@@ -126,16 +112,16 @@ pub fn Logbook.record(edit self, pose: Pose) -> Verdict {
   claim if result.entry() is some(at) {
     at < @entries.size
       and @entries[at].is_found
-      and are_alike(@lake.formation, @entries[at].pose, pose)
+      and are_same_fit(@lake.formation, @entries[at].pose, pose)
   }
 
   if not @lake.fits(pose) { return :no_fit }
   formation = @lake.formation
-  if @entries.find_where(it => it.is_found and are_alike(formation, it.pose, pose)) is some(at) {
+  if @entries.find_where(it => it.is_found and are_same_fit(formation, it.pose, pose)) is some(at) {
     return :repeat(at)
   }
 
-  if @entries.find_where(it => are_alike(formation, it.pose, pose)) is some(at) {
+  if @entries.find_where(it => are_same_fit(formation, it.pose, pose)) is some(at) {
     @entries[at].is_found = true
     return :charted(at)
   }
@@ -152,39 +138,10 @@ pub proof fn renaming_is_no_new_find(logbook: Logbook, pose: Pose, renamed: Pose
 
   formation = logbook.lake.formation
   prove every entry in logbook.entries {
-    are_alike(formation, entry.pose, pose) == are_alike(formation, entry.pose, renamed)
+    are_same_fit(formation, entry.pose, pose) == are_same_fit(formation, entry.pose, renamed)
   } by {
-    order_is_ignored(
-      formation.corners(entry.pose),
-      formation.corners(pose),
-      formation.corners(renamed),
-    )
+    measures.renamings_are_as_distant(formation, entry.pose, pose, renamed)
   }
-}
-
-proof fn order_is_ignored(known: [Point; 4], corners: [Point; 4], renamed: [Point; 4]) {
-  require every corner in corners { renamed.has(corner) }
-  require every corner in renamed { corners.has(corner) }
-  claim is_covered_by(known, corners) == is_covered_by(known, renamed)
-  claim is_covered_by(corners, known) == is_covered_by(renamed, known)
-}
-
-// A pose with a corner that's over 60 cm from all of another's is never taken for the same fit.
-pub proof fn distant_fits_are_told_apart(formation: Formation, one: Pose, other: Pose, eel: Eel) {
-  spec corner = formation.corners(one)[eel]
-
-  require every far in formation.corners(other) { corner.distance_squared(far) > 600 * 600 }
-
-  claim not are_alike(formation, one, other) and not are_alike(formation, other, one)
-}
-
-// Two poses are the same fit if each eel has moved 60 cm or less.
-pub proof fn close_fits_are_one(formation: Formation, one: Pose, other: Pose) {
-  require every eel in 0..4 {
-    formation.corners(one)[eel].distance_squared(formation.corners(other)[eel]) <= 600 * 600
-  }
-
-  claim are_alike(formation, one, other)
 }
 
 // Every fit that's advertised can be found, since it's like no other that might be found first.

@@ -35,10 +35,6 @@ test "a square has to move more than 60 cm to be another" {
   expect logbook.record(upright_square(601)) == :uncharted(1)
 }
 
-test "squares that share two corners are different squares" {
-  expect not are_alike(:square, upright_square(-1000), upright_square(1000))
-}
-
 test "a pose halfway between two fits can't claim them both" {
   var logbook = Logbook(canal(), [upright_square(-500), upright_square(500)])
   expect logbook.record(upright_square(0)) == :charted(0)

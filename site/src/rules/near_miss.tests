@@ -15,9 +15,3 @@ test "eels that all rest aren't a near miss, even if they're too small to count"
   expect not is_near_miss(canal(height: 1400), upright_square(0, side: 1400))
   expect is_near_miss(canal(height: 1400), upright_square(0, y: 200, side: 1400))
 }
-
-test "a wriggle is 60 cm at most, for each eel to its own corner" {
-  expect is_wriggle(:square, upright_square(0), upright_square(360, y: 480))
-  expect not is_wriggle(:square, upright_square(0), upright_square(360, y: 481))
-  expect not is_wriggle(:square, upright_square(0), upright_square(0, side: -2000))
-}

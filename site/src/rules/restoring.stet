@@ -1,7 +1,8 @@
 // Why a logbook can be rebuilt from its chart and a list of its finds.
 import ./formation { Pose }
 import ./lake { Lake }
-import ./logbook { Entry, Logbook, are_alike }
+import ./logbook { Entry, Logbook }
+import ./measures { are_same_fit }
 
 // Every saved pose that fits has been found, and nothing else has been added or found.
 pub spec fn is_restored(logbook: Logbook, before: Logbook, saved: [Pose]) -> Bool {
@@ -30,7 +31,7 @@ spec fn finds_only(logbook: Logbook, before: Logbook, saved: [Pose]) -> Bool {
 }
 
 pub spec fn has_fit_like(lake: Lake, saved: [Pose], fit: Pose) -> Bool {
-  any pose in saved { lake.fits(pose) and are_alike(lake.formation, fit, pose) }
+  any pose in saved { lake.fits(pose) and are_same_fit(lake.formation, fit, pose) }
 }
 
 // They have the same fits, with the same ones found, and so show the same count and total.
@@ -45,7 +46,7 @@ spec fn is_part_of(one: Logbook, other: Logbook) -> Bool {
   every entry in one.entries { other.entries.has(entry) }
 }
 
-// No two entries are alike, so each saved find can only restore the entry that it came from.
+// No two entries are the same fit, so each saved find can only restore the entry that it came from.
 pub proof fn finds_come_back(chart: Logbook, played: Logbook, restored: Logbook) {
   require chart.found_count() == 0 and played.follows(chart)
   require is_restored(restored, chart, played.finds())
@@ -74,7 +75,7 @@ proof fn nothing_is_gained(chart: Logbook, played: Logbook, restored: Logbook, a
     prove played.entries.has(Entry { pose: entry.pose, is_found: true })
   } else if entry.is_found {
     prove every pose in played.finds() {
-      if are_alike(played.lake.formation, played.entries[at].pose, pose) {
+      if are_same_fit(played.lake.formation, played.entries[at].pose, pose) {
         played.entries[at].is_found
       }
     } by {
@@ -88,7 +89,7 @@ proof fn nothing_is_gained(chart: Logbook, played: Logbook, restored: Logbook, a
 
 proof fn only_like_itself(logbook: Logbook, at: Int, find: Pose) {
   require 0 <= at < logbook.entries.size and logbook.finds().has(find)
-  require are_alike(logbook.lake.formation, logbook.entries[at].pose, find)
+  require are_same_fit(logbook.lake.formation, logbook.entries[at].pose, find)
   claim logbook.entries[at] == Entry { pose: find, is_found: true }
 
   prove logbook.entries.has(Entry { pose: find, is_found: true })
@@ -109,7 +110,7 @@ proof fn nothing_is_lost(chart: Logbook, played: Logbook, restored: Logbook, at:
 
 proof fn entries_differ(logbook: Logbook, one: Entry, other: Entry) {
   require logbook.entries.has(one) and logbook.entries.has(other)
-  claim (one == other) == are_alike(logbook.lake.formation, one.pose, other.pose)
+  claim (one == other) == are_same_fit(logbook.lake.formation, one.pose, other.pose)
 }
 
 proof fn no_more_than(one: Logbook, other: Logbook) {

@@ -29,7 +29,7 @@ pub fn survey(lake: Lake) -> Logbook {
     }
   }
 
-  // Of several that are alike, the logbook keeps the first, so that should be the snuggest.
+  // Of several that are the same fit, the logbook keeps the first, so that should be the snuggest.
   fits.sort_by(fit => fit.0)
   Logbook(lake, fits.map(fit => fit.1))
 }

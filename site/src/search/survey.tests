@@ -2,7 +2,7 @@ import math { tau }
 import ../geometry/plane { distance, heading, vector, vector_to }
 import ../lakes/generator { generate_shore }
 import ../rules/formation { built_in }
-import ../rules/logbook { are_alike }
+import ../rules/measures { are_same_fit }
 import ../samples { dart, lake_of, parallelogram, wedge }
 
 fn is_advertised(logbook: Logbook, pose: Pose, within: Int) -> Bool {
@@ -74,6 +74,6 @@ test "the survey misses nothing that a slow search finds" {
   poses = snug_poses(lake)
   expect not poses.is_empty()
   for pose in poses {
-    expect logbook.entries.any(it => are_alike(formation, it.pose, pose))
+    expect logbook.entries.any(it => are_same_fit(formation, it.pose, pose))
   }
 }

@@ -5,7 +5,7 @@ import ../geometry/placement { Placement, peg_of }
 import ../geometry/plane { Vector, distance, share_along, vector }
 import ../rules/formation { Eel, Formation, Pose }
 import ../rules/lake { Lake, millimeters }
-import ../rules/near_miss { is_wriggle, longest_wriggle }
+import ../rules/measures { is_wriggle, wriggle_limit }
 
 // A cell is all the placements in which the two furthest eels are each inside a small square. It's
 // given by where the four eels are at its middle.
@@ -25,9 +25,9 @@ pub fn shortest_wriggle(lake: Lake, from: Pose) -> Pose? {
   formation = lake.formation
   start = cell_at(formation, Placement.of(from))
   ground = Ground(lake, start)
-  var best: Pose? = none, limit = F64(longest_wriggle), cells: List<Cell> = [start]
+  var best: Pose? = none, limit = F64(wriggle_limit), cells: List<Cell> = [start]
   for halving in 1..=most_halvings {
-    shifts = shifts_to_parts(formation, F64(longest_wriggle) * 0.5.powi(halving))
+    shifts = shifts_to_parts(formation, F64(wriggle_limit) * 0.5.powi(halving))
     leeway = for_each_eel(eel => longest(shifts.map(shift => shift[eel])))
     var kept = List<Cell>()
     for cell in cells {
@@ -79,7 +79,7 @@ fn Ground.new(lake: Lake, start: Cell) -> Ground {
   all = List.filled_by(coast.points.size, i => (coast.points[i], coast.after(i)))
   reach = F64(millimeters(lake.reach))
   stretches =
-    for_each_eel(eel => all.filter(it => is_near(start[eel], F64(longest_wriggle) + reach, it)))
+    for_each_eel(eel => all.filter(it => is_near(start[eel], F64(wriggle_limit) + reach, it)))
   Ground { start, stretches, reach, minimum_size: F64(millimeters(lake.minimum_size)) }
 }
 

@@ -1,7 +1,7 @@
 // How to play.
 import widgets/dialog
 import widgets/shortcuts
-import ../rules/closest { too_like }
+import ../rules/measures { too_like_limit }
 import ../rules/near_miss { widest_miss }
 import ../rules/point { millimeters_per_centimeter }
 import ../state/keys
@@ -40,8 +40,8 @@ pub view Help(on.close) {
           <li>"Every side is longer than the lake's minimum. Sides may leave the lake."</li>
           <li>
             "It's new, whichever eel takes which corner. A fit that's within "
-            "{too_like / millimeters_per_centimeter} cm of one that's charted or found is taken for "
-            "that one, and each counts once."
+            "{too_like_limit / millimeters_per_centimeter} cm of one that's charted or found is "
+            "taken for that one, and each counts once."
           </li>
         </ul>
         <p>

@@ -1,30 +1,24 @@
 // How far a fit may settle. Whatever it settles onto is taken for it, so this keeps two distant
 // fits from being taken for one.
-import ./formation { Formation, Pose }
+import ./formation { Pose }
 import ./lake { Lake }
-import ./logbook { are_alike }
+import ./measures { are_same_fit, are_too_like, settling_limit, swim_squared }
 import ./naming { usual_naming }
 import ./point { Point }
-
-// No eel swims more than this many millimeters.
-const longest_swim = 1500
 
 // The way is checked after each of this many equal strokes, which are about 5 cm long at most.
 const strokes = 32
 type Stroke = Int where 0 <= it <= strokes
 
-// Whether the eels can swim straight from one pose to another that's close, and fit all the way.
-pub fn is_nearby(lake: Lake, from: Pose, to: Pose) -> Bool {
+// Whether the swim from one pose to another is short enough, and the eels fit all along the way.
+pub fn can_settle(lake: Lake, from: Pose, to: Pose) -> Bool {
   spec starts = lake.formation.corners(from)
   spec ends = lake.formation.corners(to)
   spec is_short = every eel in 0..4 { starts[eel].distance_squared(ends[eel]) <= 1500 * 1500 }
   claim result == (is_short and every stroke in 0..=32 { lake.fits(on_the_way(from, to, stroke)) })
   claim if result { lake.fits(from) and lake.fits(to) }
 
-  for eel, start in lake.formation.corners(from) {
-    if not start.is_within(longest_swim, lake.formation.corners(to)[eel]) { return false }
-  }
-
+  if swim_squared(lake.formation, from, to) > settling_limit * settling_limit { return false }
   for stroke in 0..=strokes {
     if not lake.fits(on_the_way(from, to, stroke)) { return false }
   }
@@ -47,49 +41,26 @@ fn between(from: Int, to: Int, stroke: Stroke) -> Int {
   from + (to - from) * stroke / strokes
 }
 
-// Each corner of either pose is within 210 cm of a corner of the other. That's the longest swim,
-// and then the 60 cm within which two fits are the same.
-pub spec fn is_close(formation: Formation, one: Pose, other: Pose) -> Bool {
-  is_near_each(formation.corners(one), formation.corners(other))
-    and is_near_each(formation.corners(other), formation.corners(one))
-}
-
-spec fn is_near_each(corners: [Point; 4], others: [Point; 4]) -> Bool {
-  every corner in corners {
-    any other in others { corner.distance_squared(other) <= 2100 * 2100 }
-  }
-}
-
-// A known fit that the eels settle onto is close to where they were let go.
-pub proof fn settling_stays_close(lake: Lake, pose: Pose, snug: Pose, known: Pose) {
+// A known fit that the eels settle onto is within 210 cm of where they were let go. That's the 150
+// cm of the swim, and then the 60 cm within which two fits are the same.
+pub proof fn settling_stays_too_like(lake: Lake, pose: Pose, snug: Pose, known: Pose) {
   spec start = usual_naming(lake.formation, pose)
 
-  require snug == pose or is_nearby(lake, start, snug)
-  require are_alike(lake.formation, known, snug)
+  require snug == pose or can_settle(lake, start, snug)
+  require are_same_fit(lake.formation, known, snug)
 
-  claim is_close(lake.formation, known, pose)
+  claim are_too_like(lake.formation, known, pose)
 
   if snug != pose {
-    swim_stays_close(lake, start, snug, known)
-    order_is_ignored(
-      lake.formation.corners(known),
-      lake.formation.corners(start),
-      lake.formation.corners(pose),
-    )
+    swim_stays_too_like(lake, start, snug, known)
+    measures.renamings_are_as_distant(lake.formation, known, pose, start)
   }
 }
 
-proof fn order_is_ignored(known: [Point; 4], corners: [Point; 4], renamed: [Point; 4]) {
-  require every corner in corners { renamed.has(corner) }
-  require every corner in renamed { corners.has(corner) }
-  require is_near_each(known, corners) and is_near_each(corners, known)
-  claim is_near_each(known, renamed) and is_near_each(renamed, known)
-}
-
-proof fn swim_stays_close(lake: Lake, pose: Pose, snug: Pose, known: Pose) {
-  require snug == pose or is_nearby(lake, pose, snug)
-  require are_alike(lake.formation, known, snug)
-  claim is_close(lake.formation, known, pose)
+proof fn swim_stays_too_like(lake: Lake, pose: Pose, snug: Pose, known: Pose) {
+  require snug == pose or can_settle(lake, pose, snug)
+  require are_same_fit(lake.formation, known, snug)
+  claim are_too_like(lake.formation, known, pose)
 
   (starts, ends) = (lake.formation.corners(pose), lake.formation.corners(snug))
   prove every corner in lake.formation.corners(known) {

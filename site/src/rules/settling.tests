@@ -6,12 +6,12 @@ test "the way from one pose to another is straight" {
     == [upright_square(0), Pose { x: 160, y: -80, step_x: 1016, step_y: 32 }, to]
 }
 
-test "a fit is nearby up to 150 cm along a canal" {
-  expect is_nearby(canal(), upright_square(-700), upright_square(800))
-  expect not is_nearby(canal(), upright_square(-700), upright_square(801))
+test "a fit can settle up to 150 cm along a canal" {
+  expect can_settle(canal(), upright_square(-700), upright_square(800))
+  expect not can_settle(canal(), upright_square(-700), upright_square(801))
 }
 
-test "a fit isn't nearby if an eel would have to cross an inlet" {
+test "a fit can't settle if an eel would have to cross an inlet" {
   // The inlet is 40 cm wide, so in its mouth an eel is 20 cm from the shore.
   lake = lake_of([
     (-4000, -1000), (1300, -1000), (1300, -2000), (1700, -2000), (1700, -1000), (4000, -1000),
@@ -19,6 +19,6 @@ test "a fit isn't nearby if an eel would have to cross an inlet" {
   ])
 
   (from, to) = (upright_square(0), upright_square(1000))
-  expect lake.fits(from) and lake.fits(to) and not is_nearby(lake, from, to)
-  expect is_nearby(Lake { ..lake, reach: 20 }, from, to)
+  expect lake.fits(from) and lake.fits(to) and not can_settle(lake, from, to)
+  expect can_settle(Lake { ..lake, reach: 20 }, from, to)
 }
