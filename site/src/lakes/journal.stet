@@ -23,7 +23,7 @@ pub fn Journal.own_places(self) -> List<Place> {
     .reversed()
 }
 
-// Saved finds aren't trusted. The logbook judges each one again, as it would a new one.
+// Saved finds aren't trusted. The logbook checks that each one fits, and counts it once.
 pub fn Journal.restore(self, place: Place, edit logbook: Logbook) {
   spec saved = @page(place).finds
   claim is_restored(logbook, old logbook, saved)
@@ -34,7 +34,7 @@ pub fn Journal.restore(self, place: Place, edit logbook: Logbook) {
     invariant is_restored(logbook, before, saved[..i])
     invariant if has_all(before, saved) { identical(logbook, before) }
 
-    _ = logbook.record(pose)
+    _ = logbook.restore(pose)
   }
 }
 

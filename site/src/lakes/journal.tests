@@ -22,7 +22,7 @@ test "two tabs' finds are both kept" {
   var journal = Journal {}
   for x in [2000, -2000] {
     var logbook = chart()
-    _ = logbook.record(upright_square(x))
+    _ = logbook.restore(upright_square(x))
     journal.write(here, logbook)
   }
 
@@ -33,7 +33,7 @@ test "two tabs' finds are both kept" {
 
 test "finds come back as they were, whether or not they were advertised" {
   var logbook = chart()
-  for x in [500, 2100, -500] { _ = logbook.record(upright_square(x)) }
+  for x in [500, 2100, -500] { _ = logbook.restore(upright_square(x)) }
   var journal = Journal {}
   journal.write(here, logbook)
   expect journal.restored(here, chart()).entries.map(it => (it.pose.x, it.is_found))

@@ -1,114 +1,101 @@
 // What happens when a player lets go of the eels.
 import ../geometry/coast { Coast }
 import ../geometry/placement { Placement }
-import ../rules/closest { closest_known, is_least_distance }
+import ../rules/closest { closest_known, is_least_distance, known_as, stands_for }
 import ../rules/formation { Pose }
 import ../rules/lake { Lake }
-import ../rules/logbook { Logbook, Verdict, renaming_is_no_new_find }
-import ../rules/measures { are_same_fit, are_too_like }
+import ../rules/logbook { Entry, Logbook, Verdict, renaming_is_no_new_find }
+import ../rules/measures { are_too_like }
 import ../rules/naming { is_renaming, usual_naming }
 import ../rules/settling { can_settle }
 import ../search/settle { settle }
 
-// Judges the pose that the eels were left in. A fit that's like none in the logbook first settles
-// on the snuggest one nearby. If that's like none either, it's taken for the closest known fit
-// within 210 cm, so that a long, loose fit isn't counted at each step along it.
+// Judges the pose that the eels were left in, and counts it if it's a new find.
 pub fn attempt(edit logbook: Logbook, pose: Pose) -> Verdict {
   spec before = old logbook
   claim logbook.follows(before)
-  claim (result is :no_fit) == not before.lake.fits(pose)
-  claim if not before.lake.fits(pose) or before.has_found(pose) { identical(logbook, before) }
+
+  // Which fit is taken.
+  claim if before.lake.fits(pose) {
+    is_by_the_rule(before, pose, result)
+  } else {
+    result == :no_fit
+  }
 
   // What the player is told agrees with the count and the total.
-  claim if is_new_find(result) {
-    logbook.found_count() == before.found_count() + 1
-  } else {
-    identical(logbook, before)
+  claim match result {
+    :no_fit => identical(logbook, before)
+    :repeat(at) => identical(logbook, before) and before.entries[at].is_found
+    :charted(at) => logbook.entries.size == before.entries.size
+      and logbook.entries[at].is_found
+      and not before.entries[at].is_found
+    :uncharted(at) => at == before.entries.size
+      and logbook.entries
+        == before.entries + [Entry { pose: settled(before.lake, pose), is_found: true }]
   }
 
-  claim logbook.entries.size == before.entries.size + if result is :uncharted(_) { 1 } else { 0 }
-  claim if result.entry() is some(at) { at < logbook.entries.size and logbook.entries[at].is_found }
+  claim logbook.found_count() == before.found_count() + if is_new_find(result) { 1 } else { 0 }
   claim completes_lake(logbook, result) == (logbook.is_complete() and not before.is_complete())
 
-  // The settling can't take the eels away from a fit that's advertised.
-  claim if before.lake.fits(pose) and before.knows(pose) and not before.has_found(pose) {
-    result is :charted(_) and logbook.has_found(pose)
-  }
-
-  // Any other fit is taken for a known one that it settles onto, or else for the closest.
-  claim if result is :charted(at) | :repeat(at) and not before.knows(pose) {
-    snug = settled(before.lake, pose)
-    if before.knows(snug) {
-      are_same_fit(before.lake.formation, before.entries[at].pose, snug)
-    } else {
-      is_least_distance(before, at, pose)
-    }
-  }
-
-  // Of several that are advertised within 60 cm, the eels take the nearest.
-  claim if result is :charted(at) {
-    spot = if before.knows(pose) { pose } else { settled(before.lake, pose) }
-    if before.knows(spot) {
-      is_least_distance(before, at, spot) and not before.has_found(spot)
-    }
-  }
-
-  claim if result is :charted(at) | :repeat(at) {
-    before.entries[at].is_found == (result is :repeat(_))
-  }
-
-  claim if result is :uncharted(at) { logbook.entries[at].pose == settled(before.lake, pose) }
-
-  // A fit is never taken for one that's far away.
+  // Whatever the rule says, a fit is never taken for one that's over 210 cm away, and never raises
+  // the total within 210 cm of a known one.
   claim if result.entry() is some(at) {
     are_too_like(before.lake.formation, logbook.entries[at].pose, pose)
   }
 
-  // The total rises just when a fit is let go over 210 cm from every known fit.
-  claim (result is :uncharted(_))
-    == (before.lake.fits(pose) and every entry in before.entries {
-      not are_too_like(before.lake.formation, entry.pose, pose)
-    })
+  claim if result is :uncharted(_) { not is_too_like_any(before, pose) }
 
   // A pose that has been tried is spent. `spent_for_good` shows that it stays so.
   claim is_spent(logbook, pose) and is_new_find(result) == not is_spent(before, pose)
 
-  verdict = logbook.record(judged_as(logbook, pose))
-  proof closest.closest_is_the_same_fit(before, pose)
-  proof if settled(before.lake, pose) returns snug { closest.closest_is_the_same_fit(before, snug) }
-  if verdict.entry() is some(at) {
-    proof judged_as_a_close_fit(before, pose, logbook.entries[at].pose)
-    proof closest.only_a_find_comes_closer(before, logbook, pose)
+  if not logbook.lake.fits(pose) { return :no_fit }
+  verdict = match choose(logbook, pose) {
+    :known(at) => logbook.mark_found(at)
+    :new(snug) => logbook.add_find(snug)
   }
 
+  proof closest.only_a_find_comes_closer(before, logbook, pose)
   verdict
 }
 
-// A find within 60 cm comes first, and otherwise it's the closest known fit.
-fn judged_as(logbook: Logbook, pose: Pose) -> Pose {
-  if not logbook.lake.fits(pose) { return pose }
-  snug = if logbook.knows(pose) { pose } else { settled(logbook.lake, pose) }
-  if logbook.has_found(snug) { return snug }
-  spot = if logbook.knows(snug) { snug } else { pose }
-  if closest_known(logbook, spot) is some(at) { logbook.entries[at].pose } else { snug }
+// The four steps of "Which fit is taken" in README.md.
+spec fn is_by_the_rule(logbook: Logbook, pose: Pose, verdict: Verdict) -> Bool {
+  if logbook.knows(pose) {
+    verdict is :charted(at) | :repeat(at) and stands_for(logbook, at, pose)
+  } else if logbook.knows(settled(logbook.lake, pose)) {
+    verdict is :charted(at) | :repeat(at) and stands_for(logbook, at, settled(logbook.lake, pose))
+  } else if is_too_like_any(logbook, pose) {
+    verdict is :charted(at) | :repeat(at) and is_least_distance(logbook, at, pose)
+  } else {
+    verdict is :uncharted(_)
+  }
 }
 
-// Whichever way a pose is judged, the fit that it's entered as or taken for is within 210 cm of it.
-proof fn judged_as_a_close_fit(logbook: Logbook, pose: Pose, fit: Pose) {
-  spec judged = judged_as(logbook, pose)
+spec fn is_too_like_any(logbook: Logbook, pose: Pose) -> Bool {
+  any entry in logbook.entries { are_too_like(logbook.lake.formation, entry.pose, pose) }
+}
 
-  require are_same_fit(logbook.lake.formation, fit, judged)
-  require fit == judged or any entry in logbook.entries { entry.pose == fit }
+// A fit is taken for the entry at some position, or is entered as a new one.
+type Choice = known(Size) | new(Pose)
 
-  claim are_too_like(logbook.lake.formation, fit, pose)
+fn choose(logbook: Logbook, pose: Pose) -> Choice {
+  // 1. It's within 60 cm of a known fit.
+  if known_as(logbook, pose) is some(at) { return :known(at) }
 
-  if not logbook.lake.fits(pose) or logbook.knows(pose) {
-    closest.closest_is_the_same_fit(logbook, pose)
-    settling.settling_stays_too_like(logbook.lake, pose, pose, fit)
-  } else if settled(logbook.lake, pose) returns snug and (judged == snug or logbook.knows(snug)) {
-    closest.closest_is_the_same_fit(logbook, snug)
-    settling.settling_stays_too_like(logbook.lake, pose, snug, fit)
+  // 2. It settles to within 60 cm of one.
+  snug = settled(logbook.lake, pose)
+  proof if known_as(logbook, snug) is some(at) {
+    settling.settling_stays_too_like(logbook.lake, pose, snug, logbook.entries[at].pose)
   }
+
+  if known_as(logbook, snug) is some(at) { return :known(at) }
+
+  // 3. It's within 210 cm of one, so that a long, loose fit isn't counted at each step along it.
+  if closest_known(logbook, pose) is some(at) { return :known(at) }
+
+  // 4. It's a new fit, and is entered where it settled.
+  proof settling.settling_stays_too_like(logbook.lake, pose, snug, snug)
+  :new(snug)
 }
 
 // Where the eels come to rest. The search isn't trusted, and they stay put if it leads too far. It
@@ -135,7 +122,8 @@ pub fn completes_lake(logbook: Logbook, verdict: Verdict) -> Bool {
 
 // Letting go on this pose would count nothing.
 pub fn is_spent(logbook: Logbook, pose: Pose) -> Bool {
-  not logbook.lake.fits(pose) or logbook.has_found(judged_as(logbook, pose))
+  not logbook.lake.fits(pose)
+    or (choose(logbook, pose) is :known(at) and logbook.entries[at].is_found)
 }
 
 // Once the eels have been let go on a pose, neither it nor any renaming of it counts again, however
@@ -157,14 +145,12 @@ proof fn stays_spent(earlier: Logbook, later: Logbook, pose: Pose) {
   claim is_spent(later, pose)
 
   if earlier.lake.fits(pose) {
-    closest.closest_is_the_same_fit(earlier, pose)
     if earlier.knows(pose) {
       prove earlier.has_found(pose)
       prove later.has_found(pose)
     } else if later.knows(pose) {
       prove later.has_found(pose)
     } else if settled(earlier.lake, pose) returns snug {
-      closest.closest_is_the_same_fit(earlier, snug)
       closest.only_a_find_comes_closer(earlier, later, pose)
       prove if later.knows(snug) { later.has_found(snug) }
     }

@@ -52,7 +52,7 @@ test "a fit that's off the chart is entered at its snuggest" {
 
 fn all_found(stop: Stop) -> Logbook {
   var logbook = survey(stop.lake())
-  for entry in copy logbook.entries { _ = logbook.record(entry.pose) }
+  for entry in copy logbook.entries { _ = logbook.restore(entry.pose) }
   logbook
 }
 

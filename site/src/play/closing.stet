@@ -1,5 +1,4 @@
 // How the eels close a near miss, when a gesture ends on one.
-import ../rules/closest
 import ../rules/formation { Formation, Pose }
 import ../rules/logbook { Logbook, every_entry_can_be_found, renaming_is_no_new_find }
 import ../rules/measures { are_same_fit, is_wriggle, swim_squared, wriggle_limit }
@@ -165,7 +164,6 @@ proof fn an_advertised_fit_in_reach_counts(logbook: Logbook, pose: Pose) {
     every_entry_can_be_found(logbook, at)
     naming.renamings_fit_alike(logbook.lake, known, fit)
     renaming_is_no_new_find(logbook, known, fit)
-    closest.closest_is_the_same_fit(logbook, fit)
   }
 }
 

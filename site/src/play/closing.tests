@@ -29,20 +29,20 @@ test "the fit that a near miss wriggles to is judged as any other is" {
 
 test "the eels stay put wherever the fit that they'd wriggle to is taken for a find" {
   var logbook = Logbook(canal(), [upright_square(0)])
-  _ = logbook.record(upright_square(0))
+  _ = logbook.restore(upright_square(0))
   pose = upright_square(each(0, 500, 1000, 2000), y: 200)
   expect wriggled(logbook, pose) == pose
 }
 
 test "of two fits within a wriggle, the one that's found holds the eels back from the other" {
   var logbook = Logbook(canal(), [upright_square(-400), upright_square(400)])
-  _ = logbook.record(upright_square(each(-400, 400)))
+  _ = logbook.restore(upright_square(each(-400, 400)))
   expect wriggled(logbook, upright_square(0, y: 200)) == upright_square(0, y: 200)
 }
 
 test "a find doesn't hold the eels back from a fit that they're nearer to" {
   var logbook = Logbook(canal(), [upright_square(0), upright_square(1270)])
-  _ = logbook.record(upright_square(0))
+  _ = logbook.restore(upright_square(0))
   expect let_go(edit logbook, upright_square(570, y: 200)) == :no_fit
   expect let_go(edit logbook, upright_square(700, y: 200)) == :charted(1)
 }

@@ -9,7 +9,7 @@ import ./round { Round }
 
 test "a find that wasn't advertised is announced as such, and the rest are counted" {
   var logbook = Logbook(canal(), [upright_square(-2000), upright_square(2000)])
-  verdict = logbook.record(upright_square(0))
+  verdict = logbook.restore(upright_square(0))
   expect advice(logbook, School(:square), verdict, none, none)
     == "You found a square that wasn't on the chart! 2 more to go."
 }
@@ -44,7 +44,7 @@ test "a find is said to complete the lake just if it wasn't complete before, and
   for berth in finds + advertised + [-3, 3] {
     was_complete = logbook.is_complete()
     school = School { formation: :square, pose: upright_square(1000 * berth) }
-    verdict = logbook.record(school.pose)
+    verdict = logbook.restore(school.pose)
     words = advice(logbook, school, verdict, none, none)
     expect words.ends_with("That completes the lake.")
       == (logbook.is_complete() and not was_complete)

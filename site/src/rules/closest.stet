@@ -1,6 +1,6 @@
-// Which known fit is the least distance from a pose.
+// Which of the known fits a pose is closest to, by the distance between fits.
 import ./formation { Pose }
-import ./logbook { Logbook, every_entry_can_be_found }
+import ./logbook { Logbook }
 import ./measures { are_same_fit, are_too_like, distance_squared, too_like_limit }
 import ./naming { is_renaming }
 
@@ -28,22 +28,42 @@ pub fn closest_known(logbook: Logbook, pose: Pose) -> Size? {
   if least <= too_like_limit * too_like_limit { distances.find(least) } else { none }
 }
 
-// If any known fit is within 60 cm, so is the closest. It's a find only if one is that near.
-pub proof fn closest_is_the_same_fit(logbook: Logbook, pose: Pose) {
+// This entry is within 60 cm of the pose. It's the first find that's so near, or else the closest.
+pub spec fn stands_for(logbook: Logbook, at: Int, pose: Pose) -> Bool {
+  formation = logbook.lake.formation
+  0 <= at < logbook.entries.size
+    and are_same_fit(formation, logbook.entries[at].pose, pose)
+    and if logbook.has_found(pose) {
+      logbook.entries[at].is_found and every i in 0..at {
+        not (logbook.entries[i].is_found and are_same_fit(formation, logbook.entries[i].pose, pose))
+      }
+    } else {
+      is_least_distance(logbook, at, pose)
+    }
+}
+
+// The position of the known fit that's the same fit as this pose, if there's one.
+pub fn known_as(logbook: Logbook, pose: Pose) -> Size? {
+  claim (result is none) == not logbook.knows(pose)
+  claim if result is some(at) { stands_for(logbook, at, pose) }
+
+  if not logbook.knows(pose) { return none }
+  if logbook.first_find_of(pose) is some(at) { return at }
+  proof closest_is_the_same_fit(logbook, pose)
+  closest_known(logbook, pose)
+}
+
+// If any known fit is within 60 cm, so is the closest.
+proof fn closest_is_the_same_fit(logbook: Logbook, pose: Pose) {
   claim if logbook.knows(pose) {
     closest_known(logbook, pose) is some(at)
       and are_same_fit(logbook.lake.formation, logbook.entries[at].pose, pose)
-      and (logbook.has_found(pose) or not logbook.has_found(logbook.entries[at].pose))
   }
 
   formation = logbook.lake.formation
   prove every entry in logbook.entries {
     are_same_fit(formation, entry.pose, pose)
       == (distance_squared(formation, entry.pose, pose) <= 600 * 600)
-  }
-
-  if closest_known(logbook, pose) is some(at) and not logbook.entries[at].is_found {
-    every_entry_can_be_found(logbook, at)
   }
 }
 

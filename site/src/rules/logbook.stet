@@ -74,6 +74,11 @@ pub fn Logbook.knows(self, pose: Pose) -> Bool {
   @entries.any(entry => are_same_fit(@lake.formation, entry.pose, pose))
 }
 
+// The position of the first find that's within 60 cm.
+pub fn Logbook.first_find_of(self, pose: Pose) -> Size? {
+  @entries.find_where(entry => entry.is_found and are_same_fit(@lake.formation, entry.pose, pose))
+}
+
 pub fn Logbook.has_found(self, pose: Pose) -> Bool {
   @entries.any(entry => entry.is_found and are_same_fit(@lake.formation, entry.pose, pose))
 }
@@ -90,9 +95,34 @@ pub spec fn Logbook.follows(self, earlier: Logbook) -> Bool {
     and every i in earlier.entries.size..@entries.size { @entries[i].is_found }
 }
 
-// Judges a pose, and counts it if it's a fit that hasn't been found before. Of two entries that
-// it's like, this takes the first, so in play `attempt` passes the pose of the one that it means.
-pub fn Logbook.record(edit self, pose: Pose) -> Verdict {
+// Counts an entry as found, unless it has been already.
+pub fn Logbook.mark_found(edit self, at: Size) -> Verdict {
+  proved require at < @entries.size
+  claim @follows(old self) and @entries.size == old @entries.size and @entries[at].is_found
+  claim if old @entries[at].is_found {
+    result == :repeat(at) and identical(self, old self)
+  } else {
+    result == :charted(at) and @found_count() == old @found_count() + 1
+  }
+
+  if @entries[at].is_found { return :repeat(at) }
+  @entries[at].is_found = true
+  :charted(at)
+}
+
+// Enters a find that's none of the known fits, which adds one to the total.
+pub fn Logbook.add_find(edit self, pose: Pose) -> Verdict {
+  proved require @lake.fits(pose) and not @knows(pose)
+  claim @follows(old self) and @entries == old @entries + [Entry { pose, is_found: true }]
+  claim result == :uncharted(old @entries.size) and @found_count() == old @found_count() + 1
+
+  @entries.push(Entry { pose, is_found: true })
+  :uncharted(@entries.size - 1)
+}
+
+// Takes back a find that was saved. Of two advertised fits within 60 cm, it stands for the one that
+// was known first and not the closer, so that a journal opens as it always has.
+pub fn Logbook.restore(edit self, pose: Pose) -> Verdict {
   spec is_new = (old @lake).fits(pose) and not (old self).has_found(pose)
   claim @follows(old self)
   claim (result is :no_fit) == not @lake.fits(pose)
@@ -116,21 +146,14 @@ pub fn Logbook.record(edit self, pose: Pose) -> Verdict {
   }
 
   if not @lake.fits(pose) { return :no_fit }
-  formation = @lake.formation
-  if @entries.find_where(it => it.is_found and are_same_fit(formation, it.pose, pose)) is some(at) {
-    return :repeat(at)
+  if @first_find_of(pose) is some(at) { return :repeat(at) }
+  match @entries.find_where(entry => are_same_fit(@lake.formation, entry.pose, pose)) {
+    some(at) => @mark_found(at)
+    none => @add_find(pose)
   }
-
-  if @entries.find_where(it => are_same_fit(formation, it.pose, pose)) is some(at) {
-    @entries[at].is_found = true
-    return :charted(at)
-  }
-
-  @entries.push(Entry { pose, is_found: true })
-  :uncharted(@entries.size - 1)
 }
 
-// Once a fit is found, so is every renaming of it. `record` therefore counts none of them again.
+// Once a fit is found, so is every renaming of it. None of them counts again.
 pub proof fn renaming_is_no_new_find(logbook: Logbook, pose: Pose, renamed: Pose) {
   require is_renaming(logbook.lake.formation, pose, renamed)
   claim logbook.has_found(renamed) == logbook.has_found(pose)

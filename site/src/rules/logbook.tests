@@ -13,10 +13,10 @@ test "only the proposals that fit are advertised, and each of them once" {
 test "a square is counted once, whichever eel takes which corner" {
   var pose = upright_square(0)
   var logbook = Logbook(canal(), [upright_square(-2000), pose])
-  expect logbook.record(pose) == :charted(1)
+  expect logbook.restore(pose) == :charted(1)
   for _ in 0..4 {
     pose = quarter_turn(pose)
-    expect logbook.record(pose) == :repeat(1)
+    expect logbook.restore(pose) == :repeat(1)
   }
 
   expect logbook.found_count() == 1 and not logbook.is_complete()
@@ -24,28 +24,28 @@ test "a square is counted once, whichever eel takes which corner" {
 
 test "a fit that nobody advertised counts too, and adds to the total" {
   var logbook = Logbook(canal(), [upright_square(0)])
-  expect logbook.record(upright_square(2000)) == :uncharted(1)
+  expect logbook.restore(upright_square(2000)) == :uncharted(1)
   expect logbook.found_count() == 1 and logbook.entries.size == 2
 }
 
 test "a square has to move more than 60 cm to be another" {
   var logbook = Logbook(canal(), [upright_square(0)])
-  expect logbook.record(upright_square(0)) == :charted(0)
-  expect logbook.record(upright_square(600)) == :repeat(0)
-  expect logbook.record(upright_square(601)) == :uncharted(1)
+  expect logbook.restore(upright_square(0)) == :charted(0)
+  expect logbook.restore(upright_square(600)) == :repeat(0)
+  expect logbook.restore(upright_square(601)) == :uncharted(1)
 }
 
 test "a pose halfway between two fits can't claim them both" {
   var logbook = Logbook(canal(), [upright_square(-500), upright_square(500)])
-  expect logbook.record(upright_square(0)) == :charted(0)
-  expect logbook.record(quarter_turn(upright_square(0))) == :repeat(0)
-  expect logbook.record(upright_square(500)) == :charted(1)
+  expect logbook.restore(upright_square(0)) == :charted(0)
+  expect logbook.restore(quarter_turn(upright_square(0))) == :repeat(0)
+  expect logbook.restore(upright_square(500)) == :charted(1)
   expect logbook.is_complete()
 }
 
 test "the logbook takes no pose that's outside the band, however like an entry it is" {
   var logbook = Logbook(canal(), [upright_square(0)])
-  expect logbook.record(upright_square(0, y: 151)) == :no_fit
+  expect logbook.restore(upright_square(0, y: 151)) == :no_fit
 }
 
 test "a lake with no known fits isn't complete" { expect not Logbook(canal(), []).is_complete() }
