@@ -22,7 +22,7 @@ pub data Scene {
   coast: Coast,
   school: School,
   resting: List<Bool>,
-  verdict: Verdict,
+  verdict: Verdict?,
   tracks: List<Track>,
   hint: Hint?,
 }
@@ -50,7 +50,7 @@ pub fn paint_scene(pen: Pen, camera: Camera, scene: Scene, motion: Motion) {
 fn paint_finds(pen: Pen, scene: Scene, pixel: F64) {
   for i, entry in scene.logbook.entries {
     if not entry.is_found { continue }
-    is_lit = scene.verdict is :charted(at) | :uncharted(at) | :repeat(at) and at == i
+    is_lit = scene.verdict is some(verdict) and verdict.entry() == i
     paint_find(pen, Placement.of(entry.pose).corners(scene.school.formation), is_lit, pixel)
   }
 }

@@ -1,5 +1,6 @@
 // The sentence that tells a player what has just happened, or what to try next.
 import ../rules/formation { Formation }
+import ../rules/lake { Lake }
 import ../rules/logbook { Logbook, Verdict }
 import ../rules/measures { are_same_fit }
 import ./attempt { completes_lake }
@@ -8,36 +9,45 @@ import ./grip { Grip }
 import ./hint { Hint }
 import ./school { School }
 
+// The verdict is none if the eels haven't been judged where they are.
 pub fn advice(
   logbook: Logbook,
   school: School,
-  verdict: Verdict,
+  verdict: Verdict?,
   hint: Hint?,
   grip: Grip?,
 ) -> Text {
-  lake = logbook.lake
-  name = lake.formation.name()
-  fits = lake.fits(school.pose)
+  (lake, name) = (logbook.lake, logbook.lake.formation.name())
+  judged = verdict else {
+    if lake.fits(school.pose) { return about_untried_fit(logbook, school, hint, grip) }
+    return about_miss(lake, school, hint)
+  }
 
-  // Letting go of a tapped eel would pin it, which moves the formation.
-  is_carried = grip is some(held) and held.tapped_eel() is none
-  match verdict {
-    :charted(_) => "You found a {name}! {progress(logbook, verdict)}"
-    :uncharted(_) => "You found a {name} that wasn't on the chart! {progress(logbook, verdict)}"
+  match judged {
+    :charted(_) => "You found a {name}! {progress(logbook, judged)}"
+    :uncharted(_) => "You found a {name} that wasn't on the chart! {progress(logbook, judged)}"
     :repeat(at) if are_same_fit(lake.formation, logbook.entries[at].pose, school.pose) =>
       already_found(name)
     :repeat(_) => "That's too like a {name} you've already found to count again."
-    :no_fit if not lake.is_large_enough(school.pose) => {
-      "Too small. Every side has to be longer than {lake.minimum_size} cm."
-    }
-    :no_fit if is_carried and fits => "All four can rest here. Let go!"
-    :no_fit if hint is some(it) => about_hint(it)
-    :no_fit if not fits => next_step(school)
-
-    // The eels can be on a fit without being let go there, as at the start or after Escape.
-    :no_fit if logbook.has_found(school.pose) => already_found(name)
-    :no_fit => "All four can rest here. Tap the water, or nudge them, to try it."
+    :no_fit => about_miss(lake, school, hint)
   }
+}
+
+fn about_miss(lake: Lake, school: School, hint: Hint?) -> Text {
+  if not lake.is_large_enough(school.pose) {
+    return "Too small. Every side has to be longer than {lake.minimum_size} cm."
+  }
+
+  if hint is some(it) { about_hint(it) } else { next_step(school) }
+}
+
+// The eels can be on a fit without being let go there, as in a drag, at the start or after Escape.
+fn about_untried_fit(logbook: Logbook, school: School, hint: Hint?, grip: Grip?) -> Text {
+  // Letting go of a tapped eel would pin it, which moves the formation.
+  if grip is some(held) and held.tapped_eel() is none { return "All four can rest here. Let go!" }
+  if hint is some(it) { return about_hint(it) }
+  if logbook.has_found(school.pose) { return already_found(logbook.lake.formation.name()) }
+  "All four can rest here. Tap the water, or nudge them, to try it."
 }
 
 fn already_found(name: Str) -> Text {

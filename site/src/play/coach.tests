@@ -87,7 +87,7 @@ test "whatever has happened, the advice is true of where the eels are" (steps: L
   var round = Round(Place.wild(2799, :square), Journal {})
   for step in steps {
     take_step(edit round, step)
-    words = advice(round.logbook, round.school, round.verdict, round.hint(), round.grip)
+    words = advice(round.logbook, round.school, round.verdict(), round.hint(), round.grip)
     fits = round.logbook.lake.fits(round.school.pose)
     expect not (fits and words.contains("onto the shore"))
     expect fits or not (words.starts_with("You") or words.starts_with("All four"))
@@ -97,7 +97,7 @@ test "whatever has happened, the advice is true of where the eels are" (steps: L
     if words.contains("Tap the water") { take_step(edit obeyed, :press_water) }
     if words.contains("Tap the water") or words.contains("Let go!") {
       take_step(edit obeyed, :lift)
-      expect obeyed.verdict != :no_fit
+      expect obeyed.verdict() is some(verdict) and verdict != :no_fit
     }
   }
 }

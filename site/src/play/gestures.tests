@@ -43,7 +43,8 @@ test "a gesture lasts until its last finger lifts, and a finger that's left drag
         ending = round.lift(id)
         expect round.school == school and (is_last or ending is none)
         if is_last and was_pinch {
-          expect ending == if round.verdict == :no_fit { some(Move.let_go) } else { none }
+          is_found = round.verdict() is some(verdict) and verdict != :no_fit
+          expect ending == if is_found { none } else { some(Move.let_go) }
         }
 
         if ending is some(move) { _ = round.play(coast, move) }

@@ -15,15 +15,19 @@ import ./grip { Grip, Touch }
 import ./hint { Hint, first_hint }
 import ./school { School }
 
+// What came of judging the eels where they were last left.
+data Ruling {
+  verdict: Verdict,
+  // The verdict on the latest find, for as long as the page goes on telling of it.
+  news: Verdict?,
+}
+
 pub type Round {
   pub readonly place: Place,
   pub readonly logbook: Logbook,
   pub readonly school: School,
-  // The verdict on where the eels were last left. It lasts until they move again, and is also
-  // `no_fit` while they haven't been judged.
-  pub readonly verdict: Verdict = :no_fit,
-  // The verdict on the latest find, for as long as the page goes on telling of it.
-  pub readonly news: Verdict? = none,
+  // This is none until the eels are judged, and again after a drag, a hint or another tab's change.
+  ruling: Ruling? = none,
   pub readonly grip: Grip? = none,
   latest_hint: Hint? = none,
 }
@@ -32,19 +36,22 @@ pub type Round {
   // The eels hold the formation that's judged, and so would any that a gesture put in their place.
   claim @school.formation == @logbook.lake.formation
   claim if @grip is some(grip) { grip.before.formation == @school.formation }
-  // The page only calls the eels a fit, new or old, while they're on one.
-  claim if @verdict.entry() is some(at) {
-    @logbook.lake.fits(@school.pose)
-      and at < @logbook.entries.size
-      and @logbook.entries[at].is_found
+  // The page only calls the eels a find, new or old, while they fit, and a miss while they don't.
+  claim if @ruling is some(ruling) {
+    match ruling.verdict.entry() {
+      some(at) => @logbook.lake.fits(@school.pose)
+        and at < @logbook.entries.size
+        and @logbook.entries[at].is_found
+      none => not @logbook.lake.fits(@school.pose)
+    }
   }
   // The news is of a real find.
-  claim if @news is some(news) {
+  claim if @ruling is some(ruling) and ruling.news is some(news) {
     news is :charted(at) | :uncharted(at)
       and at < @logbook.entries.size
       and @logbook.entries[at].is_found
   }
-  claim if @verdict != :no_fit and @grip is some(grip) { grip.before.pose == @school.pose }
+  claim if @ruling is not none and @grip is some(grip) { grip.before.pose == @school.pose }
   claim if @latest_hint is some(hint) { @logbook.lake.fits(hint.pose) }
 
 pub fn Round.new(place: Place, journal: Journal) -> Round {
@@ -54,22 +61,36 @@ pub fn Round.new(place: Place, journal: Journal) -> Round {
   Round { place, school: School(logbook.lake.formation), logbook }
 }
 
+// The verdict on where the eels are, or none if they haven't been judged there.
+pub fn Round.verdict(self) -> Verdict? { @ruling?.verdict }
+
+fn Round.news(self) -> Verdict? { (try @ruling).news }
+
+// The verdict that the caption tells of.
+pub fn Round.headline(self) -> Verdict? {
+  ruling = try @ruling
+  ruling.news else ruling.verdict
+}
+
+// Whether the eels have been judged to be on a find, new or old.
+fn Round.is_on_a_find(self) -> Bool { @verdict() is some(verdict) and verdict != :no_fit }
+
 // Takes up a journal that another tab has changed.
 pub fn Round.reread(edit self, journal: Journal) {
   claim @place == old @place and @logbook == journal.restored(@place, @place.chart())
-  claim if @logbook == old @logbook { @verdict == old @verdict and @news == old @news }
+  claim if @logbook == old @logbook { @ruling == old @ruling }
 
   logbook = journal.restored(@place, @place.chart())
   if logbook == @logbook { return }
   @logbook = logbook
-  @verdict = :no_fit
-  @news = none
+  @ruling = none
 }
 
 pub fn Round.drop_news(edit self) {
-  claim identical(self, Round { ..old self, news: none })
+  claim identical(self, Round { ..old self, ruling: @ruling })
+  claim @verdict() == (old self).verdict() and @news() is none
 
-  @news = none
+  if edit @ruling is some(ruling) { ruling.news = none }
 }
 
 // A hint goes out once its fit has been found.
@@ -89,8 +110,7 @@ pub fn Round.ask_for_hint(edit self) {
   claim @place == old @place and @logbook == old @logbook
 
   if @grip is not none or not @can_hint() { return }
-  @verdict = :no_fit
-  @news = none
+  @ruling = none
   if @hint() is some(hint) {
     // Pins could keep the two eels from reaching their lanterns.
     @school.pins = :loose
@@ -128,8 +148,7 @@ pub fn Round.move(edit self, coast: Coast, touch: Touch) {
 
   if edit @grip is some(grip) and grip.move(coast, touch) is some(moved) {
     @school = moved
-    @verdict = :no_fit
-    @news = none
+    @ruling = none
   }
 }
 
@@ -154,7 +173,7 @@ pub fn Round.lift(edit self, id: Int) -> Move? {
   claim if old @grip is some(held) and every other: Int { held.has(other) == (other == id) } {
     @grip is none and match held.tapped_eel() {
       some(eel) => result == Move.toggle_pin(eel)
-      none => result == Move.let_go or (result is none and @verdict != :no_fit)
+      none => result == Move.let_go or (result is none and @is_on_a_find())
     }
   }
 
@@ -170,10 +189,13 @@ pub fn Round.lift(edit self, id: Int) -> Move? {
   @grip = held.without(@school, id)
   if @grip is not none { return none }
   if held.tapped_eel() is some(eel) { return Move.toggle_pin(eel) }
-  if @verdict == :no_fit { Move.let_go } else { none }
+  if @is_on_a_find() { none } else { Move.let_go }
 }
 
 pub type Move = let_go | toggle_pin(Eel) | nudge(shift: Vector) | twist(by: Vector) | regroup
+
+// A held key or the wheel goes on past the step that made a find, and so may a tap on the water.
+fn Move.keeps_news(self) -> Bool { self is :nudge(_) | :twist(_) | :let_go }
 
 // Makes a move, and judges where it leaves the eels. Returns true if that's a new find.
 pub fn Round.play(edit self, coast: Coast, move: Move) -> Bool {
@@ -188,8 +210,9 @@ pub fn Round.play(edit self, coast: Coast, move: Move) -> Bool {
   // Nothing is judged while the eels are held.
   claim if old @grip is none and after(move, old @school, coast) is some(moved) {
     tried = if move == :let_go { wriggled(old @logbook, moved.pose) } else { moved.pose }
-    (@verdict is :no_fit) == not @logbook.lake.fits(tried)
-      and result == is_new_find(@verdict)
+    @verdict() is some(verdict)
+      and (verdict is :no_fit) == not @logbook.lake.fits(tried)
+      and result == is_new_find(verdict)
       and result == not is_spent(old @logbook, tried)
       and is_spent(@logbook, tried)
       and is_spent(@logbook, moved.pose)
@@ -199,7 +222,8 @@ pub fn Round.play(edit self, coast: Coast, move: Move) -> Bool {
 
   // The eels swim onto a new find, free of pins, and otherwise stay where the move left them.
   claim if result {
-    @verdict.entry() is some(at)
+    @verdict() is some(verdict)
+      and verdict.entry() is some(at)
       and is_renaming(@school.formation, @logbook.entries[at].pose, @school.pose)
       and @school.pins == :loose
   } else if old @grip is none and after(move, old @school, coast) is some(moved) {
@@ -208,9 +232,9 @@ pub fn Round.play(edit self, coast: Coast, move: Move) -> Bool {
 
   // A find is news at once, and no slide, turn or change of size takes that away.
   claim if result {
-    @news == @verdict
+    @news() == @verdict()
   } else if move is :nudge(_) | :twist(_) | :let_go {
-    @news == old @news
+    @news() == (old self).news()
   }
 
   // While the eels are held, nothing else moves them.
@@ -218,18 +242,21 @@ pub fn Round.play(edit self, coast: Coast, move: Move) -> Bool {
 
   if @grip is not none { return false }
   moved = after(move, @school, coast) else return false
-  @school = moved
-  tried = if move is :let_go { wriggled(@logbook, @school.pose) } else { @school.pose }
-  @verdict = attempt(edit @logbook, tried)
-  if move is :toggle_pin(_) | :regroup { @news = none }
+  earlier_news = if move.keeps_news() { @news() } else { none }
+  tried = if move is :let_go { wriggled(@logbook, moved.pose) } else { moved.pose }
+  verdict = attempt(edit @logbook, tried)
+  if verdict is :charted(at) | :uncharted(at) {
+    pose = naming_like(moved.formation, @logbook.entries[at].pose, moved.pose)
+    proof naming.renamings_fit_alike(@logbook.lake, @logbook.entries[at].pose, pose)
+    @school = School { formation: moved.formation, pose }
+    @ruling = Ruling { verdict, news: verdict }
+    return true
+  }
 
-  // After a repeat the eels stay put, or a player who's edging away would be pulled back.
-  :charted(at) | :uncharted(at) = @verdict else return false
-  pose = naming_like(@school.formation, @logbook.entries[at].pose, @school.pose)
-  proof naming.renamings_fit_alike(@logbook.lake, @logbook.entries[at].pose, pose)
-  @school = School { formation: @school.formation, pose }
-  @news = @verdict
-  true
+  // Even after a repeat the eels stay put, or a player who's edging away would be pulled back.
+  @school = moved
+  @ruling = Ruling { verdict, news: earlier_news }
+  false
 }
 
 fn after(move: Move, school: School, coast: Coast) -> School? {

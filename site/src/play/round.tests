@@ -1,5 +1,5 @@
 // A round's own tests, and the helpers for the tests beside it that play one.
-import ../geometry/plane { distance }
+import ../geometry/plane { distance, vector }
 import ../rules/formation { Pose }
 import ../samples { places }
 import ./coach { advice }
@@ -14,7 +14,7 @@ pub fn pose_of(x: Int, y: Int, step_x: Int, step_y: Int) -> Pose { Pose { x, y, 
 
 // Puts the eels exactly there, as no pointer could. They're neither held nor judged.
 pub fn put(edit round: Round, school: School) {
-  round.verdict = :no_fit
+  round.ruling = none
   round.grip = none
   round.school = school
 }
@@ -23,7 +23,7 @@ pub fn put(edit round: Round, school: School) {
 pub fn let_go_at(edit round: Round, pose: Pose) -> Text {
   put(edit round, School { formation: round.school.formation, pose })
   _ = round.play(Coast.of(round.logbook.lake.shore), :let_go)
-  advice(round.logbook, round.school, round.verdict, round.hint(), round.grip)
+  advice(round.logbook, round.school, round.verdict(), round.hint(), round.grip)
 }
 
 pub fn score(round: Round) -> (Int, Int) {
@@ -54,6 +54,19 @@ test "a fit counts when it's let go, not while it's held, and comes back after a
   expect not let_go(edit round)
   carry(edit round, 2, kite.corner(2))
   expect not round.play(Coast.of(round.logbook.lake.shore), :let_go)
-  expect let_go(edit round) and round.verdict == :charted(2) and round.school == kite
+  expect let_go(edit round) and round.verdict() == Verdict.charted(2) and round.school == kite
   expect round.reloaded(Journal {})?.logbook.finds() == [kite.pose]
+}
+
+test "eels that miss are told from eels that haven't been judged, and a tap tries either" {
+  var round = Round(Place.stop(:nursery), Journal {})
+  for verdict in [none, some(Verdict.no_fit)] {
+    expect round.verdict() == verdict
+    round.press(touch(vector(0.0, 0.0)))
+    expect round.lift(1) == Move.let_go
+    expect not round.play(Coast.of(round.logbook.lake.shore), :let_go)
+  }
+
+  carry(edit round, 0, vector(-2000.0, -2000.0))
+  expect round.verdict() is none
 }

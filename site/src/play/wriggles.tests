@@ -41,7 +41,8 @@ test "a wriggle takes the pins off, but beside a find the eels keep their places
   pinned = round.school
   expect pinned.is_pinned(1) and round.play(coast, :let_go) and round.school.pins == :loose
   put(edit round, pinned)
-  expect not round.play(coast, :let_go) and round.school == pinned and round.verdict == :no_fit
+  expect not round.play(coast, :let_go) and round.school == pinned
+  expect round.verdict() is some(:no_fit)
 }
 
 // A lake, where the eels are let go, the panel's figures there, and the fit that they end on.

@@ -18,13 +18,11 @@ var round = Round(travel.destination, saves.journal)
 pub live place = @round.place
 pub live logbook = @round.logbook
 pub live school = @round.school
-pub live verdict = @round.verdict
+pub live verdict = @round.verdict()
+pub live headline = @round.headline()
 pub live grip = @round.grip
 pub live hint = @round.hint()
 pub live can_hint = @round.can_hint()
-
-// The verdict that the caption tells of.
-pub live headline = @round.news else @verdict
 
 pub live coast = Coast.of(@logbook.lake.shore)
 
@@ -93,7 +91,7 @@ fn play(chosen: Move) {
   before = @school
   if @round.play(@coast, chosen) {
     saves.write(@place, @logbook)
-    chimes.ring_find(completes_lake(@logbook, @verdict))
+    chimes.ring_find(@verdict is some(find) and completes_lake(@logbook, find))
     let_news_be_read()
   }
 

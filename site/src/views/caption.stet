@@ -12,8 +12,10 @@ live words = if drawing.is_on {
   advice(game.logbook, game.school, game.headline, game.hint, game.grip)
 }
 
+live tells_of_a_find = not drawing.is_on and game.headline is some(verdict) and is_new_find(verdict)
+
 pub view Caption() {
-  <div class="caption" class.cheer={is_new_find(game.headline) and not drawing.is_on}>
+  <div class="caption" class.cheer={@tells_of_a_find}>
     <p role="status">{@words}</p>
     if drawing.is_on {
       <button on.click={drawing.end()}>"Stop drawing"</button>

@@ -142,6 +142,7 @@ fn advanced(take motion: Motion, seconds: F64) -> Motion {
   if Window.matches_media("(prefers-reduced-motion: reduce)") { return at_rest() }
   motion.swim.follow(game.school.placement(), seconds)
   motion.time += seconds
-  motion.cheer = if is_new_find(game.verdict) { motion.cheer + seconds } else { 0.0 }
+  is_cheering = game.verdict is some(verdict) and is_new_find(verdict)
+  motion.cheer = if is_cheering { motion.cheer + seconds } else { 0.0 }
   motion
 }
