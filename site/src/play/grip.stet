@@ -18,6 +18,12 @@ const tap_pixels = 5.0
 const grab_pixels = 26.0
 const least_grab = 380.0
 
+type Phase =
+  | tap   // One finger, which hasn't strayed yet.
+  | drag  // One finger, which moves the eels.
+  | pinch(second: Finger)
+  | after_pinch  // The finger that's left, which hasn't strayed yet either but is no tap.
+
 pub type Grip {
   // What to go back to if the gesture is interrupted.
   pub readonly before: School,
@@ -25,12 +31,10 @@ pub type Grip {
   // Each move is worked out afresh from this, so that errors don't build up.
   start: School,
   first: Finger,
-  second: Finger? = none,
-  has_moved: Bool = false,
-  was_pinch: Bool = false,
+  phase: Phase = :tap,
 }
   claim @start.formation == @before.formation
-  claim if @second is some(second) { second.id != @first.id }
+  claim if @phase is :pinch(second) { second.id != @first.id }
 
 pub fn eel_under(school: School, touch: Touch) -> Eel? {
   eel = try [0, 1, 2, 3].min_by(it => distance(school.corner(it), touch.at))
@@ -45,11 +49,13 @@ pub fn Grip.new(school: School, touch: Touch) -> Grip {
   Grip { before: school, eel: eel_under(school, touch), start: school, first: finger_of(touch) }
 }
 
-pub fn Grip.has(self, id: Int) -> Bool { @first.id == id or @second?.id == id }
+pub fn Grip.has(self, id: Int) -> Bool {
+  @first.id == id or (@phase is :pinch(second) and second.id == id)
+}
 
 // The eel to pin or free if the gesture ends now.
 pub fn Grip.tapped_eel(self) -> Eel? {
-  if @has_moved or @was_pinch { none } else { @eel }
+  if @phase is :tap { @eel } else { none }
 }
 
 // A second finger makes it a pinch, from wherever the first has got to. A third is ignored.
@@ -57,12 +63,11 @@ pub fn Grip.add(edit self, school: School, touch: Touch) {
   proved require school.formation == @before.formation and not @has(touch.id)
   claim identical(@before, old @before)
 
-  if @second is not none { return }
+  if @phase is :pinch(_) { return }
   @start = school
   @eel = none
   @first.from = @first.at
-  @second = finger_of(touch)
-  @has_moved = true
+  @phase = :pinch(finger_of(touch))
 }
 
 // What's left of the gesture once this finger has lifted. The other of two begins a new drag from
@@ -71,10 +76,10 @@ pub fn Grip.without(self, school: School, id: Int) -> Grip? {
   proved require school.formation == @before.formation
 
   if not @has(id) { return self }
-  second = try @second
+  :pinch(second) = @phase else return none
   left = if second.id == id { @first } else { second }
   drag = Grip(school, Touch { id: left.id, at: left.at, pixel: left.pixel })
-  Grip { ..drag, before: @before, was_pinch: true }
+  Grip { ..drag, before: @before, phase: :after_pinch }
 }
 
 // Returns where the eels go, or none if they stay as they are.
@@ -84,16 +89,16 @@ pub fn Grip.move(edit self, coast: Coast, touch: Touch) -> School? {
 
   if @first.id == touch.id {
     @first.at = touch.at
-  } else if edit @second is some(second) and second.id == touch.id {
+  } else if edit @phase is :pinch(second) and second.id == touch.id {
     second.at = touch.at
   } else {
     return none
   }
 
+  if @phase is :pinch(second) { return pinched(@start, coast, @first, second) }
   shift = @first.at - @first.from
-  if shift.length() > tap_pixels * touch.pixel { @has_moved = true }
-  if not @has_moved { return none }
-  if @second is some(second) { return pinched(@start, coast, @first, second) }
+  if shift.length() > tap_pixels * touch.pixel { @phase = :drag }
+  if @phase is not :drag { return none }
   eel = @eel else return @start.slid(coast, shift)
   @start.pulled(coast, eel, @start.corner(eel) + shift)
 }
