@@ -4,7 +4,7 @@ import ./plane { Vector, distance }
 // A lake is this wide or tall, which leaves a margin of seabed round it.
 const lake_extent = 8600.0
 
-// A gap this narrow is only rounding.
+// A gap this narrow is only floating-point error.
 const touching = 0.000_001
 
 // Two lines run the same way if the cosine of their angle is over this, which is about 11 degrees.
@@ -35,7 +35,7 @@ pub fn area(points: [Vector]) -> F64 {
 }
 
 // Whether the line from `a` to `b` passes through the one from `c` to `d`. For two stretches of one
-// straight line, the sides come down to rounding, so their boxes have to overlap too.
+// straight line, floating-point error decides the sides, so their boxes have to overlap too.
 fn lines_cross(a: Vector, b: Vector, c: Vector, d: Vector) -> Bool {
   if is_left(c, a, b) == is_left(d, a, b) or is_left(a, c, d) == is_left(b, c, d) { return false }
   overlap = a.max(b).min(c.max(d)) - a.min(b).max(c.min(d))
@@ -116,8 +116,8 @@ pub fn meetings(one: [Vector], other: [Vector]) -> List<Vector> {
   points
 }
 
-// Rounds off every corner, by cutting it a quarter of the way along each side.
-pub fn rounded(points: [Vector]) -> List<Vector> {
+// Cuts off every corner, a quarter of the way along each side.
+pub fn smoothed(points: [Vector]) -> List<Vector> {
   var cut = List<Vector>()
   for i, point in points {
     next = points[(i + 1) % points.size]

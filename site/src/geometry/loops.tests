@@ -13,8 +13,8 @@ test "a bow tie crosses itself, even on its closing stretch, and a box doesn't" 
   expect find_crossing(places([(0, 0), (2, 0), (2, 2), (0, 2)])) is none
 }
 
-test "rounding a box cuts off its four corners" {
-  expect area(rounded(places([(0, 0), (4, 0), (4, 4), (0, 4)]))) == 14.0
+test "smoothing a box cuts off its four corners" {
+  expect area(smoothed(places([(0, 0), (4, 0), (4, 4), (0, 4)]))) == 14.0
 }
 
 type Span = Int where 2 <= it <= 9

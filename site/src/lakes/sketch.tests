@@ -130,6 +130,12 @@ test "a horseshoe isn't filled in by the line from the stroke's end back to its 
   expect_lake_of(corners, overrunning(corners, each(0.1, 0.3, 0.5, 0.7, 0.9, 1.5)), 250.0)
 }
 
+test "a box with a tail makes its own lake, though its end runs on just inside its first side" {
+  corners = places([(0, 0), (4000, 0), (4000, 4000), (0, 4000)])
+  stroke = places([(-2000, 0)]) + corners + places([(0, 40), (3000, 40)])
+  expect_lake_of(corners, stroke, 250.0)
+}
+
 test "a small loop that overlaps itself doesn't hide a larger one that's drawn after it" {
   small = overrunning(places([(0, 0), (1000, 0), (1000, 1000), (0, 1000)]), 0.125)
   stroke = small + places([(500, -4000), (-3500, -4000), (-3500, 0), (0, 0)])
@@ -172,7 +178,7 @@ test "a loop that's short enough is never too tangled" (points: FewCorners) {
   }
 }
 
-test "a sharp fold that would cross itself once it's rounded off still makes a lake" {
+test "a sharp fold that would cross itself once it's smoothed still makes a lake" {
   sketch = Sketch.from_stroke(places([(0, 0), (0, 30), (-112, 0), (1, 1000)]))
   expect square_meters(sketch).is_near(4.0, 0.5)
 }
