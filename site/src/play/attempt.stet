@@ -153,6 +153,13 @@ proof fn stays_spent(earlier: Logbook, later: Logbook, pose: Pose) {
     } else if settled(earlier.lake, pose) returns snug {
       closest.only_a_find_comes_closer(earlier, later, pose)
       prove if later.knows(snug) { later.has_found(snug) }
+      if later.knows(snug) {
+        prove choose(later, pose) is :known(at) and later.entries[at].is_found
+      } else {
+        prove not earlier.knows(snug)
+        prove closest_known(earlier, pose) is some(at) and earlier.entries[at].is_found
+        prove closest_known(later, pose) is some(at) and later.entries[at].is_found
+      }
     }
   }
 }

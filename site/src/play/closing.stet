@@ -176,4 +176,6 @@ proof fn a_fit_in_reach_is_the_same_fit(formation: Formation, known: Pose, pose:
   claim are_same_fit(formation, known, pose)
 
   measures.a_wriggle_keeps_the_same_fit(formation, fit, start)
+  measures.renamings_are_as_distant(formation, start, known, fit)
+  measures.renamings_are_as_distant(formation, known, pose, start)
 }

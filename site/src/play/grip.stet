@@ -74,10 +74,14 @@ pub fn Grip.add(edit self, school: School, touch: Touch) {
 // where it is, though that's no tap, and taking it back undoes the pinch too.
 pub fn Grip.without(self, school: School, id: Int) -> Grip? {
   proved require school.formation == @before.formation
+  claim if @has(id) and result is not none {
+    any other: Int { other != id and @has(other) }
+  }
 
   if not @has(id) { return self }
   :pinch(second) = @phase else return none
   left = if second.id == id { @first } else { second }
+  prove @has(left.id)
   drag = Grip(school, Touch { id: left.id, at: left.at, pixel: left.pixel })
   Grip { ..drag, before: @before, phase: :after_pinch }
 }
