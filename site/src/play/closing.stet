@@ -117,7 +117,12 @@ pub proof fn closed_for_good(earlier: Logbook, later: Logbook, pose: Pose, renam
     prove not earlier.has_found(pose)
     if fit_in_reach(earlier, usual_naming(lake.formation, pose)) is some(fit) {
       // Either it was spent already, or the eels wriggled to it.
-      if is_spent(earlier, fit) { spent_for_good(earlier, later, fit, fit) }
+      if is_spent(earlier, fit) {
+        spent_for_good(earlier, later, fit, fit)
+      } else {
+        prove wriggled(earlier, pose) == fit
+      }
+
       prove is_spent(later, fit)
     }
   }
@@ -132,10 +137,7 @@ proof fn finds_elsewhere_change_nothing(earlier: Logbook, later: Logbook, pose: 
 
   if entry_in_reach(later, start) is some(at) {
     a_fit_in_reach_is_the_same_fit(later.lake.formation, later.entries[at].pose, pose)
-    prove at < earlier.entries.size
   }
-
-  prove entry_in_reach(later, start) == entry_in_reach(earlier, start)
 }
 
 proof fn the_shortest_swim_is_taken(logbook: Logbook, start: Pose) {

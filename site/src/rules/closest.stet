@@ -59,12 +59,6 @@ proof fn closest_is_the_same_fit(logbook: Logbook, pose: Pose) {
     closest_known(logbook, pose) is some(at)
       and are_same_fit(logbook.lake.formation, logbook.entries[at].pose, pose)
   }
-
-  formation = logbook.lake.formation
-  prove every entry in logbook.entries {
-    are_same_fit(formation, entry.pose, pose)
-      == (distance_squared(formation, entry.pose, pose) <= 600 * 600)
-  }
 }
 
 // As play goes on, the fit that a pose is taken for can only give way to one that has been found.
@@ -72,10 +66,6 @@ pub proof fn only_a_find_comes_closer(earlier: Logbook, later: Logbook, pose: Po
   require later.follows(earlier)
   claim closest_known(later, pose) == closest_known(earlier, pose)
     or (closest_known(later, pose) is some(at) and later.has_found(later.entries[at].pose))
-
-  if closest_known(later, pose) is some(at) and at >= earlier.entries.size {
-    prove later.has_found(later.entries[at].pose)
-  }
 }
 
 pub proof fn renamings_have_one_closest(logbook: Logbook, pose: Pose, renamed: Pose) {

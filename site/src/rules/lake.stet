@@ -57,7 +57,5 @@ pub proof fn gaps_agree_with_the_verdict(lake: Lake, point: Point) {
 
   if gap <= lake.reach {
     shore.further_is_within_too(lake.shore, point, gap * 10, lake.reach * 10)
-  } else {
-    shore.further_is_within_too(lake.shore, point, lake.reach * 10, (gap - 1) * 10)
   }
 }

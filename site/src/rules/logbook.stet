@@ -40,6 +40,7 @@ pub fn Logbook.new(lake: Lake, proposals: [Pose]) -> Logbook {
 
   var logbook = Logbook { lake, entries: [] }
   for i, pose in proposals {
+    // Charting a fit doesn't find it.
     invariant logbook.lake == lake and logbook.found_count() == 0
 
     // Nothing is advertised that the search didn't propose.

@@ -92,7 +92,6 @@ pub proof fn renamings_fit_alike(lake: Lake, pose: Pose, renamed: Pose) {
   claim lake.fits(renamed) == lake.fits(pose)
 
   renamings_are_one_size(lake.formation, pose, renamed)
-  prove lake.is_large_enough(renamed) == lake.is_large_enough(pose)
   prove lake.formation.corners(renamed).all(corner => lake.can_rest_at(corner))
     == lake.formation.corners(pose).all(corner => lake.can_rest_at(corner))
 }

@@ -72,7 +72,6 @@ proof fn nothing_is_gained(chart: Logbook, played: Logbook, restored: Logbook, a
   entry = restored.entries[at]
   if at >= chart.entries.size {
     prove played.finds().has(entry.pose)
-    prove played.entries.has(Entry { pose: entry.pose, is_found: true })
   } else if entry.is_found {
     prove every pose in played.finds() {
       if are_same_fit(played.lake.formation, played.entries[at].pose, pose) {

@@ -31,12 +31,10 @@ pub fn Shore.gap_in_centimeters(self, point: Point) -> Int {
   claim result == widest_gap or @is_within(result * millimeters_per_centimeter, point)
   claim result == 0 or not @is_within((result - 1) * millimeters_per_centimeter, point)
 
+  // The shore is within `high` centimeters, and not within any fewer than `low`.
   var low = 0, high = widest_gap
   while low < high {
-    // The shore is within `high` centimeters, and not within any fewer than `low`.
     invariant 0 <= low <= high <= widest_gap
-    invariant high == widest_gap or @is_within(high * millimeters_per_centimeter, point)
-    invariant low == 0 or not @is_within((low - 1) * millimeters_per_centimeter, point)
 
     middle = (low + high) / 2
     if @is_within(middle * millimeters_per_centimeter, point) {

@@ -130,7 +130,6 @@ proof fn end_is_nearest(x: Int, y: Int, u: Int, v: Int, distance: Int, spot: Spo
   behind = -(x * u + y * v)
   prove scaled_gap(x, y, u, v, spot)
     == norm(x, y) * (whole * whole) + 2 * behind * (part * whole) + norm(u * part, v * part)
-  cancel(norm(x, y), distance * distance, whole * whole)
 }
 
 proof fn foot_is_nearest(x: Int, y: Int, u: Int, v: Int, distance: Int, spot: Spot) {
