@@ -81,14 +81,33 @@ const pictures = () => inPage(() => [...document.querySelectorAll("canvas")].map
 
 const isPainted = picture => picture.some(it => it > 0);
 
-async function open(address, width) {
+function setWidth(width) {
   const screen = { width, height: 800, deviceScaleFactor: 1, mobile: false };
-  await send("Emulation.setDeviceMetricsOverride", screen);
+  return send("Emulation.setDeviceMetricsOverride", screen);
+}
+
+const seabedWidth = () => inPage(() => document.querySelector("#seabed").width);
+
+async function repaintAt(width) {
+  const before = await seabedWidth();
+  await setWidth(width);
+  await until(`the seabed is painted at ${width} pixels`, async () => await seabedWidth() !== before);
+}
+
+async function open(address, width) {
+  await setWidth(width);
   await send("Page.navigate", { url: origin + address });
   await until("the lake is painted", async () => {
     const all = await pictures();
     return all.length > 0 && all.every(isPainted);
   });
+
+  // With acceleration, Chromium now and then shades a page's first painting a little differently
+  // from all the later ones. So a resize has it painted again, and the pictures can match exactly.
+  if (crashes) {
+    await repaintAt(width - 10);
+    await repaintAt(width);
+  }
 }
 
 const imitateRestart = () => inPage(() => {
