@@ -11,6 +11,16 @@ import ./samples { places }
 
 with test_tabs
 
+test "README.md's first find goes as it says" {
+  tab = open_game()
+  expect tab.is_visible("The Nursery") and tally(tab) == "Found 0 of 1 square"
+  for _ in 0..2 { tab.click("Hint") }
+  square = places([(2557, 1271), (-1007, 3665), (-3401, 101), (163, -2293)])
+  expect lanterns(tab, square) == [0, 2]
+  for eel in [0, 2] { drag(tab, start[eel], square[eel]) }
+  expect caption(tab) == "You found a square! That completes the lake."
+}
+
 test "a fit counts when it's let go, and the eels then settle onto it" {
   tab = open_game()
   square = answers(Stop.nursery.lake())[0]
