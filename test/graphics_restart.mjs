@@ -91,7 +91,7 @@ const seabedWidth = () => inPage(() => document.querySelector("#seabed").width);
 async function repaintAt(width) {
   const before = await seabedWidth();
   await setWidth(width);
-  await until(`the seabed is painted at ${width} pixels`, async () => await seabedWidth() !== before);
+  await until("the seabed is painted again", async () => await seabedWidth() !== before);
 }
 
 async function open(address, width) {

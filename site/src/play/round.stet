@@ -173,7 +173,8 @@ pub fn Round.lift(edit self, id: Int) -> Move? {
   claim if old @grip is some(held) and every other: Int { held.has(other) == (other == id) } {
     @grip is none and match held.tapped_eel() {
       some(eel) => result == Move.toggle_pin(eel)
-      none => result == Move.let_go or (result is none and @is_on_a_find())
+      none => result == Move.let_go
+        or (result is none and @ruling is some(ruling) and ruling.verdict.entry() is not none)
     }
   }
 
